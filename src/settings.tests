@@ -1,0 +1,27 @@
+const usual = default_settings(48_000)
+
+expect usual.problem() is none
+expect default_settings(44_100).frames_in(5) == 220
+
+test amplitude_of {
+  0.0   => 32_767
+  -1.0  => 29_203
+  -20.0 => 3276
+  -90.0 => 1
+}
+
+test "a setting that's out of range is named" {
+  nan = F64.nan()
+  for sample_rate in [999, 768_001] { expect Settings { sample_rate }.problem() == :sample_rate }
+  for db in [-90.1, 0.1, nan] {
+    expect Settings { ..usual, ceiling_db: db }.problem() == :ceiling_db
+  }
+
+  for ms in [0, 1001] {
+    expect Settings { ..usual, lookahead_ms: ms }.problem() == :lookahead_ms
+  }
+
+  for ms in [0, 60_001] {
+    expect Settings { ..usual, release_ms: ms }.problem() == :release_ms
+  }
+}
