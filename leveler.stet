@@ -1,5 +1,8 @@
 // Evens out a live program's volume, and eases it down ahead of sudden peaks.
 
+// A panic would take the station off the air.
+must only panic explicitly
+
 import ./src/audio { Amplitude, Frame, unity }
 import ./src/fast_stage { AppliedGain, FastStage }
 import ./src/settings { BadSetting, Settings, amplitude_of }

@@ -44,10 +44,11 @@ pub fn Frame.scaled(self, gain: Gain, ceiling: Amplitude) -> Frame {
   claim result.is_within(ceiling)
   claim result.is_scaled_from(self, gain)
 
-  Frame { left: i16(round_product(@left * gain)), right: i16(round_product(@right * gain)) }
+  Frame { left: i16(scale(@left, gain)), right: i16(scale(@right, gain)) }
 }
 
 // Ties go away from zero, so that rounding adds no DC offset.
-fn round_product(product: Int) -> Int {
+fn scale(sample: i16, gain: Gain) -> Int {
+  product = sample * gain
   (product + if product < 0 { -unity / 2 } else { unity / 2 }) / unity
 }

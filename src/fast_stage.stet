@@ -6,8 +6,10 @@ import ./audio { Amplitude, Attenuation, Frame, Gain, unity }
 import ./delay_line { DelayLine }
 
 // The gain that one frame was given. Both of its samples were multiplied by `total`, which is the
-// product of the two stages' gains, rounded down.
-pub data AppliedGain { slow: Gain, fast: Attenuation, total: Gain }
+// product of the two stages' gains, rounded down. In each, `unity` stands for 1.
+//
+// The fields have no ranges, so that C can lend a buffer of these without initializing it.
+pub data AppliedGain { slow: u32, fast: u32, total: u32 }
 
 pub data Leveled { frame: Frame, gain: AppliedGain }
 
@@ -90,7 +92,8 @@ pub fn FastStage.step(edit self, frame: Frame, slow: Gain) -> Leveled {
 
   allowed = allowed_gain(frame, slow, @ceiling)
   leaving = @line.shift(Waiting { frame, slow, allowed })
-  gain = AppliedGain { slow: leaving.slow, fast: @gain, total: leaving.slow * @gain / unity }
+  total = leaving.slow * @gain / unity
+  gain = AppliedGain { slow: u32(leaving.slow), fast: u32(@gain), total: u32(total) }
 
   @hold.add(allowed, @hold_frames)
   if @gain > @hold.lowest {
@@ -103,7 +106,7 @@ pub fn FastStage.step(edit self, frame: Frame, slow: Gain) -> Leveled {
     @gain += (@hold.lowest - @gain).ceil_div(@release_frames)
   }
 
-  Leveled { frame: leaving.frame.scaled(gain.total, @ceiling), gain }
+  Leveled { frame: leaving.frame.scaled(total, @ceiling), gain }
 }
 
 fn allowed_gain(frame: Frame, slow: Gain, ceiling: Amplitude) -> Attenuation {

@@ -21,21 +21,28 @@ pub type BadSetting = sample_rate | ceiling_db | lookahead_ms | release_ms
 // Returns settings that suit speech and music on the radio.
 export fn default_settings(sample_rate: Int) -> Settings { Settings { sample_rate } }
 
+const max_sample_rate = 768_000
+const max_ms = 60_000
+
 // A 16-bit sample can't be quieter than this without being zero.
 const lowest_db = -90.0
 
 // The ranges aren't in the fields' types, since a typo in the daemon's configuration would then
 // abort it. Each test is written so that a NaN fails it.
 pub fn Settings.problem(self) -> BadSetting? {
-  if not 1000 <= @sample_rate <= 768_000 { return :sample_rate }
+  if not 1000 <= @sample_rate <= max_sample_rate { return :sample_rate }
   if not lowest_db <= @ceiling_db <= 0.0 { return :ceiling_db }
   if not 1 <= @lookahead_ms <= 1000 { return :lookahead_ms }
-  if not 1 <= @release_ms <= 60_000 { return :release_ms }
+  if not 1 <= @release_ms <= max_ms { return :release_ms }
   none
 }
 
 // Returns how many whole frames fit in a time.
-pub fn Settings.frames_in(self, ms: Int) -> Size { @sample_rate * ms / 1000 }
+pub fn Settings.frames_in(self, ms: Int) -> Size {
+  require 0 <= @sample_rate <= max_sample_rate, 0 <= ms <= max_ms
+
+  @sample_rate * ms / 1000
+}
 
 pub fn factor_of(db: F64) -> F64 { 10.0.pow(db / 20.0) }
 

@@ -1,0 +1,105 @@
+// Tests the library through its C header, as the daemon sees it.
+#undef NDEBUG
+#include "leveler.h"
+#include <assert.h>
+#include <math.h>
+#include <stdlib.h>
+#include <string.h>
+
+enum { RATE = 48000, FRAMES = 20 * RATE };
+
+static leveler_Frame input[FRAMES], output[FRAMES];
+static leveler_AppliedGain gains[FRAMES];
+
+static leveler_Leveler new_leveler(void) {
+  leveler_Settings settings = leveler_default_settings(RATE);
+  leveler_LevelerOrBadSetting made = leveler_Leveler_new(&settings);
+  assert(made.kind == leveler_LevelerOrBadSetting_ok);
+  return made.ok;
+}
+
+static leveler_MutableFrameSlice output_from(size_t at) {
+  return (leveler_MutableFrameSlice){output + at, FRAMES - at};
+}
+
+static leveler_MutableAppliedGainSlice gains_from(size_t at) {
+  return (leveler_MutableAppliedGainSlice){gains + at, FRAMES - at};
+}
+
+static size_t count_of(leveler_IntOrNoRoom result) {
+  assert(result.kind == leveler_IntOrNoRoom_ok);
+  return (size_t)result.ok;
+}
+
+// Noise whose level jumps about between full scale and nothing.
+static void fill_input(void) {
+  int divisor = 1;
+  for (size_t i = 0; i < FRAMES; i++) {
+    if (rand() % 5000 == 0) divisor = 1 << rand() % 17;
+    input[i].left = (int16_t)((rand() % 65536 - 32768) / divisor);
+    input[i].right = (int16_t)((rand() % 65536 - 32768) / divisor);
+  }
+}
+
+static void test_a_stream_in_uneven_chunks(void) {
+  fill_input();
+
+  // A caller needn't initialize what it lends for the results.
+  memset(output, 0xff, sizeof output);
+  memset(gains, 0xff, sizeof gains);
+
+  leveler_Leveler leveler = new_leveler();
+  assert(leveler_Leveler_delay(&leveler) == 240 && leveler_Leveler_ceiling(&leveler) == 29203);
+
+  size_t written = 0;
+  for (size_t at = 0, size; at < FRAMES; at += size) {
+    size = (size_t)rand() % 600;
+    if (size > FRAMES - at) size = FRAMES - at;
+    leveler_FrameSlice chunk = {input + at, size};
+    written += count_of(
+        leveler_Leveler_push(&leveler, chunk, output_from(written), gains_from(written)));
+  }
+
+  assert(written == FRAMES - 240);
+  written += count_of(leveler_Leveler_flush(&leveler, output_from(written), gains_from(written)));
+  assert(written == FRAMES);
+  leveler_drop_Leveler(&leveler);
+
+  for (size_t i = 0; i < FRAMES; i++) {
+    double factor = (double)gains[i].total / leveler_unity;
+    assert(abs(output[i].left) <= 29203 && abs(output[i].right) <= 29203);
+    assert(output[i].left == lround(input[i].left * factor));
+    assert(output[i].right == lround(input[i].right * factor));
+    assert(gains[i].total == (uint64_t)gains[i].slow * gains[i].fast / leveler_unity);
+    if (i == 0) continue;
+
+    assert(gains[i - 1].fast <= gains[i].fast + leveler_unity / 240 + 1);
+  }
+}
+
+static void test_a_bad_setting_is_named(void) {
+  leveler_Settings settings = leveler_default_settings(RATE);
+  settings.ceiling_db = NAN;
+  leveler_LevelerOrBadSetting made = leveler_Leveler_new(&settings);
+  assert(made.kind == leveler_LevelerOrBadSetting_failed);
+  assert(made.failed == leveler_BadSetting_ceiling_db);
+}
+
+static void test_missing_buffers(void) {
+  leveler_Leveler leveler = new_leveler();
+  leveler_FrameSlice no_input = {NULL, 0}, chunk = {input, 250};
+  leveler_MutableFrameSlice no_output = {NULL, 0};
+  leveler_MutableAppliedGainSlice no_gains = {NULL, 0};
+  assert(count_of(leveler_Leveler_push(&leveler, no_input, no_output, no_gains)) == 0);
+
+  leveler_IntOrNoRoom refused = leveler_Leveler_push(&leveler, chunk, output_from(0), no_gains);
+  assert(refused.kind == leveler_IntOrNoRoom_failed && refused.failed.needed == 10);
+  assert(count_of(leveler_Leveler_flush(&leveler, no_output, no_gains)) == 0);
+  leveler_drop_Leveler(&leveler);
+}
+
+int main(void) {
+  test_a_stream_in_uneven_chunks();
+  test_a_bad_setting_is_named();
+  test_missing_buffers();
+}
