@@ -3,15 +3,17 @@
 // A panic would take the station off the air.
 must only panic explicitly
 
-import ./src/audio { Amplitude, Frame, unity }
+import ./src/audio { Amplitude, Frame }
 import ./src/fast_stage { AppliedGain, FastStage }
 import ./src/settings { BadSetting, Settings, amplitude_of }
+import ./src/slow_stage { SlowStage }
 
 // `output` or `gains` is too short. Nothing has changed, so call again with room for `needed`.
 pub data NoRoom { needed: Size }
 
 // The state of one stereo stream.
 pub type Leveler {
+  slow: SlowStage,
   fast: FastStage,
   // The newest frames in the fast stage's delay are the stream's, and the rest are padding.
   pending: Size = 0,
@@ -42,7 +44,7 @@ export fn Leveler.new(settings: Settings) -> Leveler fails BadSetting {
     release_frames: settings.frames_in(settings.release_ms),
   )
 
-  Leveler { fast }
+  Leveler { slow: SlowStage.new(settings), fast }
 }
 
 // Returns the ceiling as a sample value.
@@ -86,7 +88,7 @@ export fn Leveler.push(
   if output.size < needed or gains.size < needed { fail NoRoom { needed } }
 
   for at, frame in input {
-    leveled = @fast.step(frame, unity)
+    leveled = @fast.step(frame, @slow.step(frame))
     if at >= padding {
       (output[at - padding], gains[at - padding]) = (leveled.frame, leveled.gain)
     }
@@ -129,7 +131,7 @@ export fn Leveler.flush(edit self, edit output: [Frame], edit gains: [AppliedGai
     invariant every i in 0..before.size - at { @fast.line.items()[i] == before[at + i] }
     invariant every i in 0..at - padding { output[i].is_scaled_from(tail[i], gains[i].total) }
 
-    leveled = @fast.step(audio.zero_frame, unity)
+    leveled = @fast.step(audio.zero_frame, audio.unity)
     if at >= padding {
       (output[at - padding], gains[at - padding]) = (leveled.frame, leveled.gain)
     }

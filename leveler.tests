@@ -41,7 +41,8 @@ test "all that goes in comes out, however it's cut into chunks" (chunks: List<Li
 
 test "a peak is caught in a stream that's shorter than the delay" {
   input = List.filled(each(1..=6), Frame { left: -32_768, right: 8192 })
-  expect level(tiny, input).frames == List.filled(input.size, Frame { left: -29_203, right: 7301 })
+  expect level(Settings { ..tiny, max_cut_db: 0.0 }, input).frames
+    == List.filled(input.size, Frame { left: -29_203, right: 7301 })
 }
 
 test "a second flush writes nothing, and the stream can go on afterward" {

@@ -12,8 +12,10 @@ pub type Amplitude = Int where 0 <= it <= full_scale
 // The gain that leaves a sample as it is. Divide a gain by this to get a plain factor.
 export const unity = 1 << 24
 
-// A factor of up to 128, which is 42 dB.
-pub type Gain = Int where 0 <= it <= 128 * unity
+// A factor of 128, which is 42 dB.
+pub const max_gain = 128 * unity
+
+pub type Gain = Int where 0 <= it <= max_gain
 
 // A gain that never boosts.
 pub type Attenuation = Int where 0 <= it <= unity

@@ -13,16 +13,44 @@ pub data Settings {
   lookahead_ms: Int = 5,
   // How long the fast stage takes to recover two thirds of its gain. From 1 to 60,000.
   release_ms: Int = 100,
+  // The RMS level that the slow stage steers toward. From -90 to 0.
+  target_db: F64 = -18.0,
+  // Input at this level or under it is silence. Set it above your noise floor. From -90 to 0.
+  silence_db: F64 = -50.0,
+  // The most that the slow stage turns the program up. From 0 to 42.
+  max_boost_db: F64 = 15.0,
+  // The most that the slow stage turns the program down. From 0 to 42.
+  max_cut_db: F64 = 20.0,
+  // How fast the slow gain may rise. From 0.1 to 1,000.
+  rise_db_per_second: F64 = 3.0,
+  // How fast the slow gain may fall. From 0.1 to 1,000.
+  fall_db_per_second: F64 = 6.0,
+  // The time constant of the average level. From 1 to 60,000.
+  average_ms: Int = 1500,
 }
 
 // Names the setting that's out of range.
-pub type BadSetting = sample_rate | ceiling_db | lookahead_ms | release_ms
+pub type BadSetting =
+  | sample_rate
+  | ceiling_db
+  | lookahead_ms
+  | release_ms
+  | target_db
+  | silence_db
+  | max_boost_db
+  | max_cut_db
+  | rise_db_per_second
+  | fall_db_per_second
+  | average_ms
 
 // Returns settings that suit speech and music on the radio.
 export fn default_settings(sample_rate: Int) -> Settings { Settings { sample_rate } }
 
 const max_sample_rate = 768_000
 const max_ms = 60_000
+
+// The most that a Gain can hold.
+const max_gain_db = 42.0
 
 // A 16-bit sample can't be quieter than this without being zero.
 const lowest_db = -90.0
@@ -34,6 +62,13 @@ pub fn Settings.problem(self) -> BadSetting? {
   if not lowest_db <= @ceiling_db <= 0.0 { return :ceiling_db }
   if not 1 <= @lookahead_ms <= 1000 { return :lookahead_ms }
   if not 1 <= @release_ms <= max_ms { return :release_ms }
+  if not lowest_db <= @target_db <= 0.0 { return :target_db }
+  if not lowest_db <= @silence_db <= 0.0 { return :silence_db }
+  if not 0.0 <= @max_boost_db <= max_gain_db { return :max_boost_db }
+  if not 0.0 <= @max_cut_db <= max_gain_db { return :max_cut_db }
+  if not 0.1 <= @rise_db_per_second <= 1000.0 { return :rise_db_per_second }
+  if not 0.1 <= @fall_db_per_second <= 1000.0 { return :fall_db_per_second }
+  if not 1 <= @average_ms <= max_ms { return :average_ms }
   none
 }
 

@@ -25,3 +25,24 @@ test "a setting that's out of range is named" {
     expect Settings { ..usual, release_ms: ms }.problem() == :release_ms
   }
 }
+
+test "a setting of the slow stage's that's out of range is named" {
+  for db in [-90.1, 0.1, F64.nan()] {
+    expect Settings { ..usual, target_db: db }.problem() == :target_db
+    expect Settings { ..usual, silence_db: db }.problem() == :silence_db
+  }
+
+  for db in [-0.1, 42.1, F64.nan()] {
+    expect Settings { ..usual, max_boost_db: db }.problem() == :max_boost_db
+    expect Settings { ..usual, max_cut_db: db }.problem() == :max_cut_db
+  }
+
+  for db in [0.09, 1000.1, F64.nan()] {
+    expect Settings { ..usual, rise_db_per_second: db }.problem() == :rise_db_per_second
+    expect Settings { ..usual, fall_db_per_second: db }.problem() == :fall_db_per_second
+  }
+
+  for ms in [0, 60_001] {
+    expect Settings { ..usual, average_ms: ms }.problem() == :average_ms
+  }
+}

@@ -41,6 +41,27 @@ static void fill_input(void) {
   }
 }
 
+static int64_t energy_of(leveler_Frame frame) {
+  return (int64_t)frame.left * frame.left + (int64_t)frame.right * frame.right;
+}
+
+// The default threshold is a sample of 103, and 20 ms is 960 frames.
+static void check_that_silence_holds_the_slow_gain(void) {
+  int64_t energy = 0, rises = 0, silent = 0;
+  for (size_t i = 0; i < FRAMES; i++) {
+    energy += energy_of(input[i]) - (i < 960 ? 0 : energy_of(input[i - 960]));
+    bool is_small = abs(input[i].left) <= 103 && abs(input[i].right) <= 103;
+    uint32_t before = i == 0 ? leveler_unity : gains[i - 1].slow;
+    rises += gains[i].slow > before;
+    if (is_small || energy <= 2 * 960 * 103 * 103) {
+      assert(gains[i].slow == before);
+      silent++;
+    }
+  }
+
+  assert(rises > RATE && silent > RATE);
+}
+
 static void test_a_stream_in_uneven_chunks(void) {
   fill_input();
 
@@ -75,6 +96,8 @@ static void test_a_stream_in_uneven_chunks(void) {
 
     assert(gains[i - 1].fast <= gains[i].fast + leveler_unity / 240 + 1);
   }
+
+  check_that_silence_holds_the_slow_gain();
 }
 
 static void test_a_bad_setting_is_named(void) {

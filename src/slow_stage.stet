@@ -1,0 +1,91 @@
+// The slow stage, which steers the program's average level toward the target.
+
+import ./audio { Amplitude, Frame, Gain, full_scale, unity }
+import ./meter { Meter }
+import ./settings { Settings, amplitude_of, factor_of }
+
+// Long enough to cover a cycle of mains hum, and short enough to see the gaps between words.
+const meter_ms = 20
+
+// One frame's change can be far less than a Gain's smallest step, so each step is cut into this
+// many parts.
+const parts = 1 << 30
+
+// How much of itself the gain may change by in one frame, where `parts` is all of it.
+type Rate = Int where 0 <= it <= parts
+
+// The mean of all the values so far, until there are `span` of them. After that, old ones fade
+// away. So the start of a stream isn't judged against a made-up past.
+type Average { span: Size, count: Size = 0, value: F64 = 0.0 }
+
+fn Average.add(edit self, value: F64) {
+  if @count < @span { @count += 1 }
+  @value += (value - @value) / F64(@count)
+}
+
+pub type SlowStage {
+  target_rms: F64,
+  silence: Amplitude,
+  min_gain: Gain,
+  max_gain: Gain,
+  rise: Rate,
+  fall: Rate,
+  meter: Meter,
+  power: Average,
+  gain_in_parts: Int = unity * parts,
+}
+  claim @min_gain * parts <= @gain_in_parts <= @max_gain * parts
+
+pub fn SlowStage.new(settings: Settings) -> SlowStage {
+  require settings.problem() is none
+
+  SlowStage {
+    target_rms: F64(full_scale) * factor_of(settings.target_db),
+    silence: amplitude_of(settings.silence_db),
+    min_gain: gain_of(-settings.max_cut_db, 0, unity),
+    max_gain: gain_of(settings.max_boost_db, unity, audio.max_gain),
+    rise: rate_of(settings.rise_db_per_second, settings.sample_rate),
+    fall: rate_of(-settings.fall_db_per_second, settings.sample_rate),
+    meter: Meter.new(settings.frames_in(meter_ms)),
+    power: Average { span: settings.frames_in(settings.average_ms) },
+  }
+}
+
+fn gain_of(db: F64, low: Gain, high: Gain) -> Gain {
+  require low <= high
+
+  (F64(unity) * factor_of(db)).round().to_int(low, high) else panic("a gain is out of range")
+}
+
+fn rate_of(db_per_second: F64, sample_rate: Int) -> Rate {
+  change = (factor_of(db_per_second / F64(sample_rate)) - 1.0).abs()
+  (F64(parts) * change).round().to_int(1, parts) else panic("a rate is out of range")
+}
+
+pub fn SlowStage.gain(self) -> Gain { @gain_in_parts / parts }
+
+// Returns the gain for the stream's next frame.
+pub fn SlowStage.step(edit self, frame: Frame) -> Gain {
+  claim result == @gain() and @min_gain <= result <= @max_gain
+  claim (@silence, @min_gain, @max_gain) == old (@silence, @min_gain, @max_gain)
+
+  // Silence never moves the gain, and the meter that detects it has heard every frame.
+  claim if frame.is_within(@silence) or not @meter.is_over(@silence) { result == old @gain() }
+  claim @meter.window.items()
+    == (old @meter).window.items()[1..] + [frame.left * frame.left + frame.right * frame.right]
+
+  @meter.add(frame)
+
+  // Silence is kept out of the average too, or the gain would rise as soon as the program was back.
+  if not @meter.is_over(@silence) { return @gain() }
+  @power.add(@meter.power())
+
+  // The meter lags, so it's this test that stops the gain on the very first frame of a silence.
+  if frame.peak() > @silence { @steer() }
+  @gain()
+}
+
+fn SlowStage.steer(edit self) {
+  wanted = (F64(unity) * @target_rms / @power.value.sqrt()).to_int_clamped(@min_gain, @max_gain)
+  @gain_in_parts += (wanted * parts - @gain_in_parts).clamp(-@gain() * @fall, @gain() * @rise)
+}

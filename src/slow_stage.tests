@@ -1,0 +1,57 @@
+const rate = 2000
+const usual = settings.default_settings(rate)
+
+// Plays a square wave whose RMS level is `db`, and returns the gain that it ends on, in decibels.
+fn SlowStage.hear(edit self, db: F64, seconds: Int) -> F64 {
+  size = i16((32_767.0 * 10.0.pow(db / 20.0)).floor().to_int() else panic("not a number"))
+  for i in 0..seconds * rate {
+    sample = if i % 2 == 0 { size } else { -size }
+    _ = @step(Frame { left: sample, right: -sample })
+  }
+
+  20.0 * (F64(@gain()) / F64(unity)).log10()
+}
+
+test "a program is steered to the target" {
+  db = each(-32.0, -24.0, -18.0, -9.0, 0.0)
+  var stage = SlowStage.new(usual)
+  expect (db + stage.hear(db, 10)).is_near(-18.0, 0.01)
+}
+
+test "it follows a change of level in either direction" {
+  var stage = SlowStage.new(usual)
+  for db in [-6.0, -30.0, -12.0] { expect (db + stage.hear(db, 20)).is_near(-18.0, 0.1) }
+}
+
+test "the gain moves at the rates that were set" {
+  var rising = SlowStage.new(usual), falling = SlowStage.new(usual)
+  expect rising.hear(-32.0, 2).is_near(6.0, 0.05)
+  expect falling.hear(0.0, 2).is_near(-12.0, 0.05)
+}
+
+test "the gain stops at its limits" {
+  var stage = SlowStage.new(Settings { ..usual, max_boost_db: 4.0, max_cut_db: 7.0 })
+  expect stage.hear(-40.0, 10).is_near(4.0, 0.001)
+  expect stage.hear(0.0, 10).is_near(-7.0, 0.001)
+}
+
+test "silence stops a rising gain at once" {
+  var stage = SlowStage.new(usual)
+  before = stage.hear(-32.0, 1)
+  expect before > 2.0
+  expect stage.hear(each(-200.0, -50.0), 10) == before
+}
+
+test "hiss isn't boosted, though its peaks are over the threshold" {
+  var stage = SlowStage.new(usual)
+  for i in 0..10 * rate {
+    expect stage.step(Frame { left: if i % 10 == 0 { 300 } else { 50 }, right: -50 }) == unity
+  }
+}
+
+test "a program comes back from silence at the level where it left off" {
+  var stage = SlowStage.new(usual)
+  before = stage.hear(-24.0, 10)
+  _ = stage.hear(-60.0, 30)
+  expect stage.hear(-24.0, 1).is_near(before, 0.1)
+}
