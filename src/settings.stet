@@ -27,6 +27,9 @@ pub data Settings {
   fall_db_per_second: F64 = 6.0,
   // The time constant of the average level. From 1 to 60,000.
   average_ms: Int = 1500,
+  // A sudden drop to 15 dB under the average is a pause, even if it's too noisy to be silence, and
+  // the slow gain holds. After this long it's taken for a quieter program. From 0 to 60,000.
+  pause_ms: Int = 4000,
 }
 
 // Names the setting that's out of range.
@@ -42,6 +45,7 @@ pub type BadSetting =
   | rise_db_per_second
   | fall_db_per_second
   | average_ms
+  | pause_ms
 
 // Returns settings that suit speech and music on the radio.
 export fn default_settings(sample_rate: Int) -> Settings { Settings { sample_rate } }
@@ -69,6 +73,7 @@ pub fn Settings.problem(self) -> BadSetting? {
   if not 0.1 <= @rise_db_per_second <= 1000.0 { return :rise_db_per_second }
   if not 0.1 <= @fall_db_per_second <= 1000.0 { return :fall_db_per_second }
   if not 1 <= @average_ms <= max_ms { return :average_ms }
+  if not 0 <= @pause_ms <= max_ms { return :pause_ms }
   none
 }
 

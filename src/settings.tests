@@ -45,4 +45,8 @@ test "a setting of the slow stage's that's out of range is named" {
   for ms in [0, 60_001] {
     expect Settings { ..usual, average_ms: ms }.problem() == :average_ms
   }
+
+  for ms in [-1, 60_001] {
+    expect Settings { ..usual, pause_ms: ms }.problem() == :pause_ms
+  }
 }

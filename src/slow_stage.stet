@@ -23,6 +23,24 @@ fn Average.add(edit self, value: F64) {
   @value += (value - @value) / F64(@count)
 }
 
+// A pause has at most this share of the average power, which is 15 dB under it.
+const pause_share = 0.0316
+
+// Tells a pause from a quieter program, by how long the drop in level lasts.
+type PauseTimer { max_frames: Size, frames: Size = 0 }
+
+// Counts a frame, and returns whether it's part of a pause.
+fn PauseTimer.step(edit self, power: F64, average_power: F64) -> Bool {
+  if power > average_power * pause_share {
+    @frames = 0
+    return false
+  }
+
+  if @frames >= @max_frames { return false }
+  @frames += 1
+  true
+}
+
 pub type SlowStage {
   target_rms: F64,
   silence: Amplitude,
@@ -32,6 +50,7 @@ pub type SlowStage {
   fall: Rate,
   meter: Meter,
   power: Average,
+  pause: PauseTimer,
   gain_in_parts: Int = unity * parts,
 }
   claim @min_gain * parts <= @gain_in_parts <= @max_gain * parts
@@ -48,6 +67,7 @@ pub fn SlowStage.new(settings: Settings) -> SlowStage {
     fall: rate_of(-settings.fall_db_per_second, settings.sample_rate),
     meter: Meter.new(settings.frames_in(meter_ms)),
     power: Average { span: settings.frames_in(settings.average_ms) },
+    pause: PauseTimer { max_frames: settings.frames_in(settings.pause_ms) },
   }
 }
 
@@ -76,8 +96,10 @@ pub fn SlowStage.step(edit self, frame: Frame) -> Gain {
 
   @meter.add(frame)
 
-  // Silence is kept out of the average too, or the gain would rise as soon as the program was back.
+  // Silence and pauses stay out of the average, or the gain would rise once the program was back.
   if not @meter.is_over(@silence) { return @gain() }
+  is_pause = @pause.step(@meter.power(), @power.value)
+  if is_pause { return @gain() }
   @power.add(@meter.power())
 
   // The meter lags, so it's this test that stops the gain on the very first frame of a silence.

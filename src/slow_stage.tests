@@ -55,3 +55,26 @@ test "a program comes back from silence at the level where it left off" {
   _ = stage.hear(-60.0, 30)
   expect stage.hear(-24.0, 1).is_near(before, 0.1)
 }
+
+test "noise that's over the threshold isn't pumped up, in any number of pauses" {
+  var stage = SlowStage.new(usual)
+  before = stage.hear(-24.0, 10)
+  for _ in 0..5 {
+    expect stage.hear(-42.0, 4).is_near(before, 0.1)
+    expect stage.hear(-24.0, 2).is_near(before, 0.1)
+  }
+}
+
+test "a drop that outlasts a pause is a quieter program, and is brought up" {
+  var stage = SlowStage.new(usual)
+  _ = stage.hear(-10.0, 10)
+  expect stage.hear(-30.0, 4).is_near(-8.0, 0.1)
+  expect stage.hear(-30.0, 1) > -6.0
+  expect stage.hear(-30.0, 15).is_near(12.0, 0.1)
+}
+
+test "pauses can be turned off" {
+  var stage = SlowStage.new(Settings { ..usual, pause_ms: 0 })
+  _ = stage.hear(-10.0, 10)
+  expect stage.hear(-30.0, 1) > -6.0
+}
