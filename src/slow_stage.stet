@@ -18,9 +18,14 @@ type Rate = Int where 0 <= it <= parts
 // away. So the start of a stream isn't judged against a made-up past.
 type Average { span: Size, count: Size = 0, value: F64 = 0.0 }
 
+// A value counts as at most this many times the average. A knock on the microphone is the fast
+// stage's job, and would otherwise duck the program for seconds.
+const max_surge = 8.0
+
 fn Average.add(edit self, value: F64) {
+  counted = if @count == 0 { value } else { min(value, @value * max_surge) }
   if @count < @span { @count += 1 }
-  @value += (value - @value) / F64(@count)
+  @value += (counted - @value) / F64(@count)
 }
 
 // A pause has at most this share of the average power, which is 15 dB under it.

@@ -78,3 +78,16 @@ test "pauses can be turned off" {
   _ = stage.hear(-10.0, 10)
   expect stage.hear(-30.0, 1) > -6.0
 }
+
+test "a knock doesn't duck the program after it" {
+  var stage = SlowStage.new(usual)
+  before = stage.hear(-30.0, 10)
+  for _ in 0..rate / 20 { _ = stage.step(Frame { left: 32_767, right: 32_767 }) }
+  for _ in 0..3 { expect stage.hear(-30.0, 1).is_near(before, 1.0) }
+}
+
+test "a program that turns loud and stays loud is turned down at the full rate" {
+  var stage = SlowStage.new(usual)
+  before = stage.hear(-30.0, 10)
+  expect stage.hear(-3.0, 2).is_near(before - 12.0, 0.1)
+}
