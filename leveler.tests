@@ -1,3 +1,4 @@
+import math { tau }
 import ./src/settings { default_settings }
 
 // All that has come out of a leveler.
@@ -63,4 +64,52 @@ test "a buffer that's too short is refused, and nothing is lost" {
   expect leveler.flush(edit out.frames, edit out.gains[4..]) fails NoRoom { needed: 5 }
   expect leveler.flush(edit out.frames[3..], edit out.gains[3..]) == 5
   expect out.frames == input
+}
+
+test "the ends of the settings' ranges work together" {
+  set_time_limit(120s)
+  (sample_rate, lookahead_ms) = each((1000, 1), (1000, 1000), (768_000, 1))
+  (ceiling_db, ceiling) = each((-90.0, 1), (0.0, 32_767))
+  (limit_db, speed, ms) = (each(0.0, 42.0), each(0.1, 1000.0), each(1, 60_000))
+  settings = Settings {
+    sample_rate,
+    lookahead_ms,
+    ceiling_db,
+    target_db: each(-90.0, 0.0),
+    silence_db: each(-90.0, 0.0),
+    max_boost_db: limit_db,
+    max_cut_db: limit_db,
+    rise_db_per_second: speed,
+    fall_db_per_second: speed,
+    release_ms: ms,
+    average_ms: ms,
+    pause_ms: ms,
+  }
+
+  faint = List.filled(100, Frame { left: 2, right: -2 })
+  out = level(settings, faint + [Frame { left: -32_768, right: 32_767 }] + faint)
+  expect out.frames.size == 201 and out.frames.all(frame => frame.peak() <= ceiling)
+}
+
+fn tone(hertz: F64, peak: F64, frames: Size) -> List<Frame> {
+  List.filled_by(frames, i => {
+    wave = peak * (tau * hertz * F64(i) / 8000.0).sin()
+    sample = i16(wave.round().to_int() else panic("not a number"))
+    Frame { left: sample, right: sample }
+  })
+}
+
+test "a tone comes out at the target" {
+  out = level(default_settings(8000), tone(441.0, each(1500.0, 30_000.0), 64_000))
+
+  // A sine whose RMS level is -18 dBFS peaks at 5834.
+  expect out.frames[56_000..].map(frame => frame.peak()).max() is some(5820..=5850)
+}
+
+test "a bass note that's over the ceiling gets a steady gain, and so isn't distorted" {
+  settings = Settings { sample_rate: 8000, ceiling_db: -7.0, max_cut_db: 0.0, max_boost_db: 0.0 }
+  out = level(settings, tone(each(20.0, 31.0, 55.0), 32_767.0, 8000))
+  expect out.gains[1000..7000].all(
+    gain => (F64(gain.total) / F64(audio.unity)).is_near(0.4467, 0.0002)
+  )
 }

@@ -100,6 +100,20 @@ static void test_a_stream_in_uneven_chunks(void) {
   check_that_silence_holds_the_slow_gain();
 }
 
+static void test_the_longest_delay_in_one_chunk(void) {
+  fill_input();
+  leveler_Settings settings = leveler_default_settings(768000);
+  settings.lookahead_ms = 1000;
+  leveler_LevelerOrBadSetting made = leveler_Leveler_new(&settings);
+  assert(made.kind == leveler_LevelerOrBadSetting_ok);
+
+  leveler_FrameSlice all = {input, FRAMES};
+  size_t ready = count_of(leveler_Leveler_push(&made.ok, all, output_from(0), gains_from(0)));
+  size_t tail = count_of(leveler_Leveler_flush(&made.ok, output_from(ready), gains_from(ready)));
+  assert(tail == 768000 && ready + tail == FRAMES);
+  leveler_drop_Leveler(&made.ok);
+}
+
 static void test_a_bad_setting_is_named(void) {
   leveler_Settings settings = leveler_default_settings(RATE);
   settings.ceiling_db = NAN;
@@ -123,6 +137,7 @@ static void test_missing_buffers(void) {
 
 int main(void) {
   test_a_stream_in_uneven_chunks();
+  test_the_longest_delay_in_one_chunk();
   test_a_bad_setting_is_named();
   test_missing_buffers();
 }
