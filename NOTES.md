@@ -17,3 +17,14 @@
 5. The gain eases down ahead of a peak. It never jumps down.
 6. A program that's too loud or too quiet is steered to the target.
 7. No audio can crash or stall the daemon.
+
+## Other rules
+- The slow gain starts at 0 dB. In silence it doesn't fall either.
+- The slow gain moves only on frames that are over the silence threshold, so for a program that's
+  barely over it, it moves more slowly than the rates that were set.
+- Silence and pauses aren't part of the average level, and silence doesn't use up a pause's time.
+- A burst counts toward the average as at most 9 dB over it, so a knock doesn't duck what follows.
+- The fast gain stays down for 25 ms after a peak. It may recover during silence.
+- The output has no leading padding. The first pushes write fewer frames, until the delay has filled.
+- The output doesn't depend on how the input is cut into chunks.
+- A leveler can be used again after a flush, and keeps its slow gain and its average.
