@@ -1,14 +1,5 @@
 # Notes
 
-## Open questions
-- **How wide is a sample?** SPEC.md says only "integer". They're taken to be signed and 16 bits wide.
-- **What is silence?** A frame is taken to be silent if neither of its samples is over a threshold
-  that the caller sets, or if the RMS level of the 20 ms that end with it isn't. So hiss whose level
-  is under the threshold, but whose peaks are over it, takes up to 20 ms to be recognized.
-- **What is the average level?** It's taken to be plain RMS over both channels, and not LUFS.
-- **Does the ceiling cover peaks between samples?** It's taken to cover only the samples, as SPEC.md
-  words it.
-
 ## Rules that must always hold
 1. No output sample exceeds the ceiling.
 2. Both channels always get the same gain, and it's the gain in the record.
@@ -19,6 +10,12 @@
 7. No audio can crash or stall the daemon.
 
 ## Other rules
+- Samples are signed and 16 bits wide.
+- A frame is silent if neither of its samples is over a threshold that the caller sets, or if the
+  RMS level of the 20 ms that end with it isn't. So hiss whose level is under the threshold, but
+  whose peaks are over it, takes up to 20 ms to be recognized.
+- A level is plain RMS over both channels, and not LUFS.
+- The ceiling covers the samples alone, and not the peaks between them.
 - The slow gain starts at 0 dB. In silence it doesn't fall either.
 - The slow gain moves only on frames that are over the silence threshold, so for a program that's
   barely over it, it moves more slowly than the rates that were set.
