@@ -113,3 +113,81 @@ test "a bass note that's over the ceiling gets a steady gain, and so isn't disto
     gain => (F64(gain.total) / F64(audio.unity)).is_near(0.4467, 0.0002)
   )
 }
+
+// The shows below are 200 Hz square waves, with this many frames in a second.
+const second = 8000
+
+fn square(ms: Size, size: i16) -> List<Frame> {
+  List.filled_by(ms * second / 1000, i => {
+    sample = if i % 40 < 20 { size } else { -size }
+    Frame { left: sample, right: sample }
+  })
+}
+
+fn looped(phrase: [Frame], seconds: Size) -> List<Frame> {
+  List.filled_by(seconds * second, i => phrase[i % phrase.size])
+}
+
+fn song() -> List<Frame> { square(10_000, 11_600) }
+
+// Each talks at about -30 dBFS.
+type Guest = stressed | with_silent_gaps | with_noisy_gaps | sharply_stressed
+
+fn Guest.talk(self, seconds: Size) -> List<Frame> {
+  phrase = match self {
+    :stressed => square(100, 2600) + square(1900, 900)
+    :with_silent_gaps => phrase_with_gaps(30)
+    :with_noisy_gaps => phrase_with_gaps(160)
+    :sharply_stressed => square(50, 3600) + square(950, 700)
+  }
+
+  looped(phrase, seconds)
+}
+
+fn phrase_with_gaps(gap_size: i16) -> List<Frame> {
+  var phrase = square(100, 2600)
+  for _ in 0..5 { phrase += square(80, gap_size) + square(300, 1000) }
+  phrase
+}
+
+// Returns whether the 2 s from `start`, in seconds, are within 3 dB of the target.
+fn Recording.is_on_target(self, start: Size) -> Bool {
+  frames = @frames[start * second..(start + 2) * second]
+  rms = (F64(frames.sum(frame => Int(frame.left).pow(2))) / F64(frames.size)).sqrt()
+  (20.0 * (rms / 32_767.0).log10()).is_near(-18.0, 3.0)
+}
+
+fn slow_gain_stays_near(gains: [AppliedGain], db: F64) -> Bool {
+  gains.all(gain => (20.0 * (F64(gain.slow) / F64(audio.unity)).log10()).is_near(db, 0.5))
+}
+
+test "a quiet guest is on target 16 s after a loud song" {
+  out = level(default_settings(second), song() + each(Guest.all).talk(60))
+  for start in 26..=68 { expect out.is_on_target(start) }
+}
+
+test "a steady quiet sound after a song is held for a pause, and is on target after 16 s" {
+  out = level(default_settings(second), song() + square(60_000, 1040))
+  expect slow_gain_stays_near(out.gains[10 * second..14 * second], -9.0)
+  for start in 26..=68 { expect out.is_on_target(start) }
+}
+
+test "pauses hold the gain with only one word between them" {
+  pauses = looped(square(3000, 260) + square(300, 2067), 33)
+  out = level(default_settings(second), square(10_000, 2067) + pauses)
+  expect slow_gain_stays_near(out.gains[10 * second..], 6.0)
+}
+
+test "a pause between two songs holds the gain" {
+  out = level(default_settings(second), song() + square(3000, 260) + song())
+  expect slow_gain_stays_near(out.gains[10 * second..], -9.0)
+}
+
+test "silence stops a guest's rise, which goes on afterward" {
+  guest = Guest.stressed
+  show = song() + guest.talk(6) + square(10_000, 30) + guest.talk(16)
+  out = level(default_settings(second), show)
+  before = out.gains[16 * second - 1].slow
+  expect out.gains[16 * second..26 * second].all(gain => gain.slow == before)
+  expect out.is_on_target(40)
+}
