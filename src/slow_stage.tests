@@ -2,15 +2,17 @@ const rate = 2000
 const usual = settings.default_settings(rate)
 
 // Plays a square wave whose RMS level is `db`, and returns the gain that it ends on, in decibels.
-fn SlowStage.hear(edit self, db: F64, seconds: Int) -> F64 {
+fn SlowStage.hear_ms(edit self, db: F64, ms: Int) -> F64 {
   size = i16((32_767.0 * 10.0.pow(db / 20.0)).floor().to_int() else panic("not a number"))
-  for i in 0..seconds * rate {
+  for i in 0..ms * rate / 1000 {
     sample = if i % 2 == 0 { size } else { -size }
     _ = @step(Frame { left: sample, right: -sample })
   }
 
   20.0 * (F64(@gain()) / F64(unity)).log10()
 }
+
+fn SlowStage.hear(edit self, db: F64, seconds: Int) -> F64 { @hear_ms(db, seconds * 1000) }
 
 test "a program is steered to the target" {
   db = each(-32.0, -24.0, -18.0, -9.0, 0.0)
@@ -90,4 +92,78 @@ test "a program that turns loud and stays loud is turned down at the full rate" 
   var stage = SlowStage.new(usual)
   before = stage.hear(-30.0, 10)
   expect stage.hear(-3.0, 2).is_near(before - 12.0, 0.1)
+}
+
+type Gap = silent | noisy
+
+// A stressed syllable, and then words that each follow a short gap.
+type Phrase {
+  stress_ms: Int where 20 <= it <= 300,
+  // How far the stressed syllable is over the words.
+  stress_db: Int where 0 <= it <= 14,
+  words: Int where 1 <= it <= 5,
+  gap_ms: Int where 0 <= it <= 80,
+  gap: Gap,
+}
+
+const plain_word_ms = 300
+
+fn Phrase.ms(self) -> Int { @stress_ms + @words * (@gap_ms + plain_word_ms) }
+
+// Plays a phrase whose RMS level is `db`, and returns the gain that it ends on, in decibels.
+fn SlowStage.hear_phrase(edit self, db: F64, phrase: Phrase) -> F64 {
+  stress_energy = F64(phrase.stress_ms) * 10.0.pow(F64(phrase.stress_db) / 10.0)
+  mean_power = (stress_energy + F64(phrase.words * plain_word_ms)) / F64(phrase.ms())
+  word_db = db - 10.0 * mean_power.log10()
+
+  var gain = @hear_ms(word_db + F64(phrase.stress_db), phrase.stress_ms)
+  for _ in 0..phrase.words {
+    _ = @hear_ms(if phrase.gap is :silent { -60.0 } else { db - 17.0 }, phrase.gap_ms)
+    gain = @hear_ms(word_db, plain_word_ms)
+  }
+
+  gain
+}
+
+// A program that's loud enough for a guest at -30 dBFS to be taken for a pause at first.
+type Song { db: Int where -14 <= it <= 0, pause_ms: Int where 0 <= it <= 8000 }
+
+fn Song.heard(self) -> SlowStage {
+  var stage = SlowStage.new(Settings { ..usual, pause_ms: @pause_ms })
+  _ = stage.hear(F64(@db), 10)
+  stage
+}
+
+test "speech is brought up about as promptly as a steady sound" (song: Song, phrase: Phrase) {
+  // A gain of 9 dB is within 3 dB of what's needed.
+  var steady = song.heard(), steady_ms = 100
+  while steady.hear_ms(-30.0, 100) < 9.0 { steady_ms += 100 }
+
+  // The gaps aren't counted against the speech, since they may hold the gain.
+  var stage = song.heard(), gain = stage.hear(-30.0, 0), spoken_ms = 0
+  while gain < 9.0 {
+    expect spoken_ms <= steady_ms + 1500
+    before = gain
+    gain = stage.hear_phrase(-30.0, phrase)
+    expect gain - before <= 3.001 * F64(phrase.ms()) / 1000.0
+    spoken_ms += phrase.ms() - phrase.words * phrase.gap_ms
+  }
+
+  for _ in 0..10 { expect stage.hear_phrase(-30.0, phrase).is_near(12.0, 3.0) }
+}
+
+// A pause in a program at -24 dBFS, and the word that ends it.
+type Hesitation {
+  noise_db: Int where -55 <= it <= -40,
+  pause_ms: Int where 0 <= it <= 4000,
+  word_ms: Int where 200 <= it <= 600,
+}
+
+test "a word at the usual level earns a whole new pause" (hesitations: List<Hesitation>) {
+  var stage = SlowStage.new(usual)
+  before = stage.hear(-24.0, 10)
+  for next in hesitations {
+    expect stage.hear_ms(F64(next.noise_db), next.pause_ms).is_near(before, 0.5)
+    expect stage.hear_ms(-24.0, next.word_ms).is_near(before, 0.5)
+  }
 }
