@@ -75,6 +75,13 @@ test "a drop that outlasts a pause is a quieter program, and is brought up" {
   expect stage.hear(-30.0, 15).is_near(12.0, 0.1)
 }
 
+test "a pause holds the gain while a quieter program is still being brought up" {
+  var stage = SlowStage.new(usual)
+  _ = stage.hear(-9.0, 10)
+  before = stage.hear(-30.0, each(3, 5))
+  expect stage.hear(-46.0, 3).is_near(before, 0.1)
+}
+
 test "pauses can be turned off" {
   var stage = SlowStage.new(Settings { ..usual, pause_ms: 0 })
   _ = stage.hear(-10.0, 10)
