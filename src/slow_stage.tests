@@ -174,3 +174,11 @@ test "a word at the usual level earns a whole new pause" (hesitations: List<Hesi
     expect stage.hear_ms(-24.0, next.word_ms).is_near(before, 0.5)
   }
 }
+
+type TalkMs = Int where 200 <= it <= 20_000
+
+test "a pause holds the gain, however soon after a drop it comes" (song: Song, talk_ms: TalkMs) {
+  var stage = song.heard()
+  before = stage.hear_ms(-30.0, talk_ms)
+  expect stage.hear_ms(-46.0, song.pause_ms).is_near(before, 0.1)
+}
