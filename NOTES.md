@@ -8,6 +8,10 @@
 5. The gain eases down ahead of a peak. It never jumps down.
 6. A program that's too loud or too quiet is steered to the target.
 7. No audio can crash or stall the daemon.
+8. A quieter program that goes on past the pause time is steered to the target, though its level is
+   uneven, and no faster than the rise rate.
+9. Background noise isn't pumped up in a pause that's no longer than the pause time. README.md says
+   how a pause is told from a quieter program.
 
 ## Other rules
 - Samples are signed and 16 bits wide.

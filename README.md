@@ -8,6 +8,26 @@ sudden peaks, without pumping up the background noise in pauses. It takes 16-bit
 - The **fast stage** looks 5 ms ahead, and ramps down in time for each peak to fit under the
   ceiling, by default -1 dBFS. Nothing is clipped.
 
+## A pause, or a quieter program?
+
+**Sound is a pause if it's 15 dB under both the average level and the loudest recent word.** A word
+is any 200 ms of sound. It stays recent until the level has spent `pause_ms`, by default 4 s, at
+15 dB or more under the average. That time needn't be in one piece, leaves out silence, and may run
+1% over.
+
+So about 4 s after a loud song, a quiet guest is judged by their own words. They're brought up about
+as promptly as a steady sound, and their own pauses still hold the gain. One word at the usual level
+earns a whole new pause.
+
+The limit is that level is all that the rule has to go on:
+
+- **Speech that's 15 dB under its own loudest word can be taken for a pause.** The gain rises only
+  during the rest, so a guest with long gaps or a very wide range comes up more slowly. A short
+  stress counts for less, and one of 50 ms can be 20 dB over the rest without slowing anything.
+- **Noise that's within 15 dB of every recent word is taken for the program,** and turned up. So two
+  pauses count as one long one if the word between them is too soft or too short to stand 15 dB over
+  the noise.
+
 ## Try it
 
 ```sh
@@ -19,7 +39,7 @@ out/sample_show | out/playout 48000 > out/leveled.raw
 
 That levels a made-up show with a quiet guest, a noisy pause, a knock on the microphone, dead air and
 a loud advertisement, and logs each second's level and gains. `playout` takes any raw 16-bit stereo
-PCM, and gets through an hour at 48 kHz in about 4 seconds.
+PCM, and gets through an hour at 48 kHz in about 6 seconds.
 
 ## Call it
 
@@ -81,6 +101,8 @@ Of each stage by itself:
 - Turning decibels and milliseconds into sample values and frames, including for the ceiling and the
   silence threshold. The results' ranges are checked whenever a leveler is made.
 - That the slow stage reaches the target, keeps to its rates and limits, and holds in noisy pauses.
+- Telling a pause from a quieter program, and bringing up uneven speech about as promptly as a steady
+  sound. The tests draw stresses, gaps, pauses and pause times at random.
 - That the fast stage leaves quiet audio alone, recovers after a peak, and doesn't distort bass.
 
 All the test audio is synthetic, and the defaults haven't been tuned by ear.

@@ -27,8 +27,9 @@ pub data Settings {
   fall_db_per_second: F64 = 6.0,
   // The time constant of the average level. From 1 to 60,000.
   average_ms: Int = 1500,
-  // A sudden drop to 15 dB under the average is a pause, even if it's too noisy to be silence, and
-  // the slow gain holds. After this long it's taken for a quieter program. From 0 to 60,000.
+  // Sound that's 15 dB under both the average and a recent word is a pause, even if it's too noisy
+  // to be silence, and the slow gain holds. A word stays recent for this much of a drop, so a
+  // longer drop is taken for a quieter program, even if it's uneven. From 0 to 60,000.
   pause_ms: Int = 4000,
 }
 

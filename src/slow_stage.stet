@@ -2,6 +2,7 @@
 
 import ./audio { Amplitude, Frame, Gain, full_scale, unity }
 import ./meter { Meter }
+import ./recent_peak { RecentPeak }
 import ./settings { Settings, amplitude_of, factor_of }
 
 // Long enough to cover a cycle of mains hum, and short enough to see the gaps between words.
@@ -28,22 +29,27 @@ fn Average.add(edit self, value: F64) {
   @value += (counted - @value) / F64(@count)
 }
 
-// A pause has at most this share of the average power, which is 15 dB under it.
+// A pause has at most this share of the program's power, which is 15 dB under it.
 const pause_share = 0.0316
 
-// Tells a pause from a quieter program, by how long the drop in level lasts.
-type PauseTimer { max_frames: Size, frames: Size = 0 }
+// Short enough for one word to fill, and long enough to even out a sharply stressed syllable.
+const word_ms = 200
 
-// Counts a frame, and returns whether it's part of a pause.
-fn PauseTimer.step(edit self, power: F64, average_power: F64) -> Bool {
-  if power > average_power * pause_share {
-    @frames = 0
-    return false
-  }
+// Tells a pause from a quieter program. Both are far under the average, but a pause is also far
+// under a recent word. Once the louder words are a pause time old, a quieter program is judged by
+// its own words, so it's steered while its own pauses still hold.
+type PauseDetector { loudest_word: RecentPeak }
 
-  if @frames >= @max_frames { return false }
-  @frames += 1
-  true
+// Counts a frame that isn't silent, and returns whether it's part of a pause.
+fn PauseDetector.step(edit self, power: F64, word_power: F64, average_power: F64) -> Bool {
+  // A word's meter lags, and would otherwise carry the word on into the pause after it.
+  @loudest_word.add(min(word_power, power))
+  if power > average_power * pause_share { return false }
+
+  // Words age only during a drop, so a sentence that trails off still gets a whole pause.
+  is_pause = power <= @loudest_word.power * pause_share
+  @loudest_word.tick()
+  is_pause
 }
 
 pub type SlowStage {
@@ -54,8 +60,9 @@ pub type SlowStage {
   rise: Rate,
   fall: Rate,
   meter: Meter,
+  word_meter: Meter,
   power: Average,
-  pause: PauseTimer,
+  pause: PauseDetector,
   gain_in_parts: Int = unity * parts,
 }
   claim @min_gain * parts <= @gain_in_parts <= @max_gain * parts
@@ -71,8 +78,9 @@ pub fn SlowStage.new(settings: Settings) -> SlowStage {
     rise: rate_of(settings.rise_db_per_second, settings.sample_rate),
     fall: rate_of(-settings.fall_db_per_second, settings.sample_rate),
     meter: Meter.new(settings.frames_in(meter_ms)),
+    word_meter: Meter.new(settings.frames_in(word_ms)),
     power: Average { span: settings.frames_in(settings.average_ms) },
-    pause: PauseTimer { max_frames: settings.frames_in(settings.pause_ms) },
+    pause: PauseDetector { loudest_word: RecentPeak.new(settings.frames_in(settings.pause_ms)) },
   }
 }
 
@@ -100,10 +108,11 @@ pub fn SlowStage.step(edit self, frame: Frame) -> Gain {
     == (old @meter).window.items()[1..] + [frame.left * frame.left + frame.right * frame.right]
 
   @meter.add(frame)
+  @word_meter.add(frame)
 
   // Silence and pauses stay out of the average, or the gain would rise once the program was back.
   if not @meter.is_over(@silence) { return @gain() }
-  is_pause = @pause.step(@meter.power(), @power.value)
+  is_pause = @pause.step(@meter.power(), @word_meter.power(), @power.value)
   if is_pause { return @gain() }
   @power.add(@meter.power())
 

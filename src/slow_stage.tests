@@ -1,6 +1,8 @@
 const rate = 2000
 const usual = settings.default_settings(rate)
 
+fn SlowStage.gain_db(self) -> F64 { 20.0 * (F64(@gain()) / F64(unity)).log10() }
+
 // Plays a square wave whose RMS level is `db`, and returns the gain that it ends on, in decibels.
 fn SlowStage.hear_ms(edit self, db: F64, ms: Int) -> F64 {
   size = i16((32_767.0 * 10.0.pow(db / 20.0)).floor().to_int() else panic("not a number"))
@@ -9,7 +11,7 @@ fn SlowStage.hear_ms(edit self, db: F64, ms: Int) -> F64 {
     _ = @step(Frame { left: sample, right: -sample })
   }
 
-  20.0 * (F64(@gain()) / F64(unity)).log10()
+  @gain_db()
 }
 
 fn SlowStage.hear(edit self, db: F64, seconds: Int) -> F64 { @hear_ms(db, seconds * 1000) }
@@ -82,6 +84,33 @@ test "a pause holds the gain while a quieter program is still being brought up" 
   expect stage.hear(-46.0, 3).is_near(before, 0.1)
 }
 
+test "the sound between quiet words is a pause only if it's 15 dB under their loudest 200 ms" {
+  (loud_ms, between_db, is_pause) =
+    each((300, -34.0, false), (300, -36.0, true), (50, -40.0, false), (50, -42.0, true))
+
+  var stage = SlowStage.new(usual)
+  _ = stage.hear(-9.0, 10)
+  _ = stage.hear(between_db, 3)
+  before = stage.hear_ms(-20.0, loud_ms)
+  rise = stage.hear(between_db, 3) - before
+  expect rise.is_near(if is_pause { 0.0 } else { 5.7 }, 0.2)
+}
+
+test "a sentence that trails off still gets a whole pause" {
+  var stage = SlowStage.new(usual)
+  _ = stage.hear(-24.0, 10)
+  before = stage.hear(-30.0, 1)
+  expect stage.hear(-42.0, 4).is_near(before, 0.1)
+}
+
+test "one word after an overlong pause earns a whole new pause" {
+  var stage = SlowStage.new(usual)
+  _ = stage.hear(-24.0, 10)
+  _ = stage.hear(-45.0, 5)
+  before = stage.hear_ms(-24.0, 300)
+  expect stage.hear(-45.0, 4).is_near(before, 0.1)
+}
+
 test "pauses can be turned off" {
   var stage = SlowStage.new(Settings { ..usual, pause_ms: 0 })
   _ = stage.hear(-10.0, 10)
@@ -147,7 +176,7 @@ test "speech is brought up about as promptly as a steady sound" (song: Song, phr
   while steady.hear_ms(-30.0, 100) < 9.0 { steady_ms += 100 }
 
   // The gaps aren't counted against the speech, since they may hold the gain.
-  var stage = song.heard(), gain = stage.hear(-30.0, 0), spoken_ms = 0
+  var stage = song.heard(), gain = stage.gain_db(), spoken_ms = 0
   while gain < 9.0 {
     expect spoken_ms <= steady_ms + 1500
     before = gain
