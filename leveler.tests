@@ -191,3 +191,88 @@ test "silence stops a guest's rise, which goes on afterward" {
   expect out.gains[16 * second..26 * second].all(gain => gain.slow == before)
   expect out.is_on_target(40)
 }
+
+// Each test below changes one setting, to a value on either side of its default.
+const usual = default_settings(second)
+
+fn decibels(gain: u32) -> F64 { 20.0 * (F64(gain) / F64(audio.unity)).log10() }
+
+fn Recording.slow_db_at(self, ms: Size) -> F64 { decibels(@gains[ms * second / 1000 - 1].slow) }
+
+test "the ceiling is the one that was set" {
+  (ceiling_db, ceiling) = each((-20.0, 3276), (-0.5, 30_934))
+  settings = Settings { ..usual, ceiling_db, max_cut_db: 0.0, max_boost_db: 0.0 }
+  expect Leveler.new(settings).ceiling() == ceiling
+  expect level(settings, square(100, 32_767)).frames.all(frame => frame.peak() == ceiling)
+}
+
+test "the gain starts down one lookahead before a peak" {
+  lookahead_ms = each(2, 40)
+  settings = Settings { ..usual, lookahead_ms, max_cut_db: 0.0 }
+  expect Leveler.new(settings).delay() == lookahead_ms * 8
+
+  // The ramp's last step is on the peak itself, which is frame 800.
+  out = level(settings, square(100, 0) + square(1, 32_767))
+  expect out.gains.find_where(gain => gain.fast < audio.unity) == 801 - lookahead_ms * 8
+}
+
+test "the fast gain stays down for 25 ms, and then recovers in the release time that was set" {
+  release_ms = each(20, 1000)
+  settings = Settings { ..usual, release_ms, ceiling_db: -12.0, max_cut_db: 0.0 }
+  out = level(settings, [Frame { left: 32_767, right: 0 }] + square(2000, 0))
+  lost = out.gains.map(gain => F64(audio.unity - gain.fast))
+  expect lost.find_where(now => now < lost[0]) == 1 + 25 * 8
+  expect (lost[(25 + release_ms) * 8] / lost[0]).is_near((-1.0).exp(), 0.002)
+}
+
+test "the program is steered to the target that was set" {
+  (target_db, size) = each((-30.0, 1036), (-12.0, 8231))
+  out = level(Settings { ..usual, target_db }, square(8000, 2067))
+  expect out.frames[7 * second..].all(frame => (frame.peak() - size).abs() <= size / 500)
+}
+
+test "silence is what's at the threshold that was set, or under it" {
+  (silence_db, threshold) = each((-60.0, i16(32)), (-40.0, i16(327)))
+  settings = Settings { ..usual, silence_db }
+  expect level(settings, square(1000, threshold)).gains.all(gain => gain.slow == audio.unity)
+  expect level(settings, square(1000, threshold + 1)).slow_db_at(1000).is_near(2.94, 0.01)
+}
+
+test "the slow gain stops at the limits that were set" {
+  limit_db = each(4.0, 25.0)
+  quick = Settings { ..usual, rise_db_per_second: 100.0, fall_db_per_second: 100.0 }
+  boosted = level(Settings { ..quick, max_boost_db: limit_db }, square(1000, 150))
+  cut = level(Settings { ..quick, max_cut_db: limit_db, target_db: -40.0 }, square(1000, 30_000))
+  expect boosted.slow_db_at(1000).is_near(limit_db, 0.001)
+  expect cut.slow_db_at(1000).is_near(-limit_db, 0.001)
+}
+
+test "the slow gain rises at the rate that was set" {
+  rate = each(0.5, 10.0)
+  out = level(Settings { ..usual, rise_db_per_second: rate }, square(1000, 800))
+  expect out.slow_db_at(1000).is_near(rate, 0.01)
+}
+
+test "the slow gain falls at the rate that was set" {
+  rate = each(0.5, 15.0)
+  out = level(Settings { ..usual, fall_db_per_second: rate }, square(1000, 32_000))
+  expect out.slow_db_at(1000).is_near(-rate, 0.02)
+}
+
+test "the average follows a change of level with the time constant that was set" {
+  average_ms = each(300, 4000)
+  settings = Settings { ..usual, average_ms, fall_db_per_second: 1000.0 }
+
+  // The first level is the target, and the second has four times its power. The meter lags 10 ms.
+  out = level(settings, square(5000, 4125) + square(5000, 8250))
+  power = 4.0 - 3.0 * (-1.0).exp()
+  expect out.slow_db_at(5010 + average_ms).is_near(-10.0 * power.log10(), 0.02)
+}
+
+test "a pause holds the gain for the time that was set, and no longer" {
+  pause_ms = each(500, 6000)
+  out = level(Settings { ..usual, pause_ms }, square(5000, 4125) + square(7000, 260))
+  held_db = out.slow_db_at(5020)
+  expect out.slow_db_at(5000 + pause_ms) == held_db
+  expect out.slow_db_at(5030 + pause_ms * 101 / 100) > held_db
+}
