@@ -23,6 +23,8 @@
 - The slow gain starts at 0 dB. In silence it doesn't fall either.
 - The slow gain moves only on frames that are over the silence threshold, so for a program that's
   barely over it, it moves more slowly than the rates that were set.
+- The rise and fall rates are rounded down, by up to 0.4% at 48 kHz and 6% at 768 kHz. That's for
+  the slowest rates, and faster ones lose less.
 - Silence and pauses aren't part of the average level, and silence doesn't use up a pause's time.
 - A burst counts toward the average as at most 9 dB over it, so a knock doesn't duck what follows.
 - The fast gain stays down for 25 ms after a peak. It may recover during silence.

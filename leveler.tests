@@ -1,5 +1,6 @@
 import math { tau }
 import ./src/settings { default_settings }
+import ./tests/drawn { Dials }
 
 // All that has come out of a leveler.
 data Recording { frames: List<Frame> = [], gains: List<AppliedGain> = [] }
@@ -275,4 +276,31 @@ test "a pause holds the gain for the time that was set, and no longer" {
   held_db = out.slow_db_at(5020)
   expect out.slow_db_at(5000 + pause_ms) == held_db
   expect out.slow_db_at(5030 + pause_ms * 101 / 100) > held_db
+}
+
+// Checks each frame's slow gain against every earlier one's, so that a small excess adds up. The
+// record is rounded down to a whole number, which is what the 1s allow for.
+fn expect_rates(settings: Settings, gains: [AppliedGain]) {
+  frames_per_second = F64(settings.sample_rate)
+  rise = 10.0.pow(settings.rise_db_per_second / frames_per_second / 20.0)
+  fall = 10.0.pow(-settings.fall_db_per_second / frames_per_second / 20.0)
+  var highest = F64(audio.unity), lowest = F64(audio.unity)
+  for gain in gains {
+    slow = F64(gain.slow)
+    expect lowest * fall - 1.0 <= slow <= highest * rise
+    highest = min(highest * rise, slow + 1.0)
+    lowest = max(lowest * fall, slow)
+  }
+}
+
+test "the slow gain never moves faster than its rates" (dials: Dials, seed: u64) {
+  expect_rates(dials.settings(), level(dials.settings(), drawn.show(seed)).gains)
+}
+
+test "a rate that's between two steps of the gain isn't rounded up" {
+  (sample_rate, rate) = each((1000, 0.1), (768_000, 0.103))
+  settings = Settings { sample_rate, rise_db_per_second: rate, fall_db_per_second: rate }
+  out = level(settings, square(5000, each(500, 30_000)))
+  expect out.gains[out.gains.size - 1].slow != audio.unity
+  expect_rates(settings, out.gains)
 }

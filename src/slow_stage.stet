@@ -90,9 +90,10 @@ fn gain_of(db: F64, low: Gain, high: Gain) -> Gain {
   (F64(unity) * factor_of(db)).round().to_int(low, high) else panic("a gain is out of range")
 }
 
+// Rounds down, so that the gain never moves faster than it was told to.
 fn rate_of(db_per_second: F64, sample_rate: Int) -> Rate {
   change = (factor_of(db_per_second / F64(sample_rate)) - 1.0).abs()
-  (F64(parts) * change).round().to_int(1, parts) else panic("a rate is out of range")
+  (F64(parts) * change).floor().to_int(1, parts) else panic("a rate is out of range")
 }
 
 pub fn SlowStage.gain(self) -> Gain { @gain_in_parts / parts }

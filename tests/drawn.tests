@@ -1,0 +1,59 @@
+// Settings and audio for tests to draw at random.
+
+import random
+import ../src/audio { Frame }
+import ../src/settings { Settings }
+
+// Each setting can be anywhere in its range, apart from the lookahead, which is short so that the
+// shows outlast it.
+pub data Dials {
+  sample_rate: Int where 1000 <= it <= 768_000,
+  ceiling_tenths: Int where -900 <= it <= 0,
+  lookahead_ms: Int where 1 <= it <= 30,
+  release_ms: Int where 1 <= it <= 60_000,
+  target_tenths: Int where -900 <= it <= 0,
+  // These tenths count up from -90 dB. Drawn numbers lean toward 0, and at 0 dB all is silence.
+  silence_tenths: Int where 0 <= it <= 900,
+  // These count down from 42 dB, since at 0 dB the gain can't move.
+  boost_tenths: Int where 0 <= it <= 420,
+  cut_tenths: Int where 0 <= it <= 420,
+  rise_hundredths: Int where 10 <= it <= 100_000,
+  fall_hundredths: Int where 10 <= it <= 100_000,
+  average_ms: Int where 1 <= it <= 60_000,
+  pause_ms: Int where 0 <= it <= 60_000,
+}
+
+pub fn Dials.settings(self) -> Settings {
+  Settings {
+    sample_rate: @sample_rate,
+    ceiling_db: F64(@ceiling_tenths) / 10.0,
+    lookahead_ms: @lookahead_ms,
+    release_ms: @release_ms,
+    target_db: F64(@target_tenths) / 10.0,
+    silence_db: F64(@silence_tenths - 900) / 10.0,
+    max_boost_db: F64(420 - @boost_tenths) / 10.0,
+    max_cut_db: F64(420 - @cut_tenths) / 10.0,
+    rise_db_per_second: F64(@rise_hundredths) / 100.0,
+    fall_db_per_second: F64(@fall_hundredths) / 100.0,
+    average_ms: @average_ms,
+    pause_ms: @pause_ms,
+  }
+}
+
+// Returns a show of 3,000 frames. It's noise whose level jumps about between full scale and
+// nothing, in stretches of 1 to 512 frames. In some stretches one channel is dead.
+pub fn show(seed: u64) -> List<Frame> {
+  var rng = random.new(seed), frames = List<Frame>()
+  while frames.size < 3000 {
+    divisor = 1 << rng.below(17)
+    dead_channel = rng.below(8)
+    for _ in 0..=rng.below(1 << rng.below(10)) {
+      left = if dead_channel == 0 { 0 } else { rng.below(65_536) - 32_768 }
+      right = if dead_channel == 1 { 0 } else { rng.below(65_536) - 32_768 }
+      frames.push(Frame { left: i16(left / divisor), right: i16(right / divisor) })
+    }
+  }
+
+  frames.truncate(3000)
+  frames
+}
