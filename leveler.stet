@@ -5,7 +5,7 @@ must only panic explicitly
 
 import ./src/audio { Amplitude, Frame }
 import ./src/fast_stage { AppliedGain, FastStage }
-import ./src/settings { BadSetting, Settings, amplitude_of }
+import ./src/settings { BadSetting, Settings, amplitude_of, is_amplitude_of }
 import ./src/slow_stage { SlowStage }
 
 // `output` or `gains` is too short. Nothing has changed, so call again with room for `needed`.
@@ -17,9 +17,15 @@ pub type Leveler {
   fast: FastStage,
   // The newest frames in the fast stage's delay are the stream's, and the rest are padding.
   pending: Size = 0,
+  settings: ProofOnly<Settings>,
 }
   claim @pending <= @fast.line.length()
-  claim every method { @ceiling() == old @ceiling() and @delay() == old @delay() }
+  // It works by the settings that it was made with, for as long as it lasts.
+  claim is_amplitude_of(@ceiling(), @settings.ceiling_db)
+  claim @delay() == @settings.sample_rate * @settings.lookahead_ms / 1000
+  claim @fast.hold_frames == @settings.sample_rate * (@settings.lookahead_ms + 25) / 1000
+  claim @fast.release_frames == @settings.sample_rate * @settings.release_ms / 1000
+  claim @slow.follows(@settings)
 
 // The frames that have gone in and haven't come out, oldest first.
 spec fn Leveler.held(self) -> [Frame] {
@@ -34,6 +40,7 @@ const peak_hold_ms = 25
 export fn Leveler.new(settings: Settings) -> Leveler fails BadSetting {
   claim fails == (settings.problem() is not none)
   claim if succeeds { result.held().size == 0 }
+  claim if succeeds { identical(result.settings, settings) }
 
   if settings.problem() is some(problem) { fail problem }
 
@@ -44,7 +51,7 @@ export fn Leveler.new(settings: Settings) -> Leveler fails BadSetting {
     release_frames: settings.frames_in(settings.release_ms),
   )
 
-  Leveler { slow: SlowStage.new(settings), fast }
+  Leveler { slow: SlowStage.new(settings), fast, settings: proof_only(settings) }
 }
 
 // Returns the ceiling as a sample value.
@@ -77,6 +84,9 @@ export fn Leveler.push(
   claim if succeeds {
     every i in 0..ready { output[i].is_scaled_from(stream[i], gains[i].total) }
   }
+
+  claim identical(@settings, old @settings)
+  claim @ceiling() == old @ceiling() and @delay() == old @delay()
 
   claim never panics
   claim never allocates
@@ -116,6 +126,9 @@ export fn Leveler.flush(edit self, edit output: [Frame], edit gains: [AppliedGai
   claim if succeeds {
     every i in 0..tail.size { output[i].is_scaled_from(tail[i], gains[i].total) }
   }
+
+  claim identical(@settings, old @settings)
+  claim @ceiling() == old @ceiling() and @delay() == old @delay()
 
   claim never panics
   claim never allocates

@@ -37,8 +37,8 @@ fn Hold.add(edit self, value: Attenuation, hold_frames: Size) {
 
 pub type FastStage {
   pub readonly ceiling: Amplitude,
-  hold_frames: Size,
-  release_frames: Size,
+  pub readonly hold_frames: Size,
+  pub readonly release_frames: Size,
   pub readonly line: DelayLine<Waiting>,
   // The gain for the next frame to leave, and how far it's falling with each frame.
   pub readonly gain: Attenuation = unity,
@@ -68,6 +68,7 @@ pub fn FastStage.new(
   require 0 < lookahead_frames <= hold_frames, release_frames > 0
 
   claim result.ceiling == ceiling and result.line.length() == lookahead_frames
+  claim result.hold_frames == hold_frames and result.release_frames == release_frames
 
   blank = Waiting { frame: audio.zero_frame, slow: unity, allowed: unity }
   FastStage { ceiling, hold_frames, release_frames, line: DelayLine.new(lookahead_frames, blank) }

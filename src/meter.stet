@@ -17,6 +17,8 @@ pub type Meter { pub readonly window: DelayLine<Energy>, total: Int = 0 }
 pub fn Meter.new(window_frames: Size) -> Meter {
   require 0 < window_frames <= max_window
 
+  claim result.window.length() == window_frames
+
   Meter { window: DelayLine<Energy>.new(window_frames, 0) }
 }
 

@@ -87,7 +87,13 @@ pub fn Settings.frames_in(self, ms: Int) -> Size {
 
 pub fn factor_of(db: F64) -> F64 { 10.0.pow(db / 20.0) }
 
-// Returns the largest sample that isn't over a level.
+// Says that `amplitude` is the largest sample that isn't over a level.
+pub spec fn is_amplitude_of(amplitude: Amplitude, db: F64) -> Bool {
+  F64(amplitude) == (32_767.0 * 10.0.pow(db / 20.0)).floor()
+}
+
 pub fn amplitude_of(db: F64) -> Amplitude {
+  claim is_amplitude_of(result, db)
+
   (F64(full_scale) * factor_of(db)).floor().to_int(0, full_scale) else panic("over 0 dBFS")
 }

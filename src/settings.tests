@@ -10,6 +10,14 @@ test amplitude_of {
   -90.0 => 1
 }
 
+// The claims take `pow` on trust, so this comes at it from the other side.
+test "a level just over a sample's gives that sample, and one just under gives the next down" {
+  for sample in 2..full_scale {
+    db = 20.0 * (F64(sample) / 32_767.0).log10()
+    expect amplitude_of(db + 1e-9) == sample and amplitude_of(db - 1e-9) == sample - 1
+  }
+}
+
 test "a setting that's out of range is named" {
   nan = F64.nan()
   for sample_rate in [999, 768_001] { expect Settings { sample_rate }.problem() == :sample_rate }

@@ -3,7 +3,7 @@
 import ./audio { Amplitude, Frame, Gain, full_scale, unity }
 import ./meter { Meter }
 import ./recent_peak { RecentPeak }
-import ./settings { Settings, amplitude_of, factor_of }
+import ./settings { Settings, amplitude_of, factor_of, is_amplitude_of }
 
 // Long enough to cover a cycle of mains hum, and short enough to see the gaps between words.
 const meter_ms = 20
@@ -67,8 +67,33 @@ pub type SlowStage {
 }
   claim @min_gain * parts <= @gain_in_parts <= @max_gain * parts
 
+// Says that the stage works by these settings. Its formulas are written out again here on purpose,
+// so that a slip in a conversion doesn't change both.
+pub spec fn SlowStage.follows(self, settings: Settings) -> Bool {
+  frames_per_second = F64(settings.sample_rate)
+  is_amplitude_of(@silence, settings.silence_db)
+    and identical(@target_rms, 32_767.0 * 10.0.pow(settings.target_db / 20.0))
+    and is_gain_of(@min_gain, -settings.max_cut_db)
+    and is_gain_of(@max_gain, settings.max_boost_db)
+    and is_rate_of(@rise, settings.rise_db_per_second / frames_per_second)
+    and is_rate_of(@fall, -settings.fall_db_per_second / frames_per_second)
+    and @meter.window.length() == settings.sample_rate * 20 / 1000
+    and @word_meter.window.length() == settings.sample_rate * 200 / 1000
+    and @power.span == settings.sample_rate * settings.average_ms / 1000
+}
+
+spec fn is_gain_of(gain: Gain, db: F64) -> Bool {
+  (F64(unity) * 10.0.pow(db / 20.0)).round().to_int() == gain
+}
+
+spec fn is_rate_of(rate: Rate, db_per_frame: F64) -> Bool {
+  F64(rate) == (F64(parts) * (10.0.pow(db_per_frame / 20.0) - 1.0).abs()).floor()
+}
+
 pub fn SlowStage.new(settings: Settings) -> SlowStage {
   require settings.problem() is none
+
+  claim result.follows(settings)
 
   SlowStage {
     target_rms: F64(full_scale) * factor_of(settings.target_db),
@@ -87,11 +112,15 @@ pub fn SlowStage.new(settings: Settings) -> SlowStage {
 fn gain_of(db: F64, low: Gain, high: Gain) -> Gain {
   require low <= high
 
+  claim is_gain_of(result, db)
+
   (F64(unity) * factor_of(db)).round().to_int(low, high) else panic("a gain is out of range")
 }
 
 // Rounds down, so that the gain never moves faster than it was told to.
 fn rate_of(db_per_second: F64, sample_rate: Int) -> Rate {
+  claim is_rate_of(result, db_per_second / F64(sample_rate))
+
   change = (factor_of(db_per_second / F64(sample_rate)) - 1.0).abs()
   (F64(parts) * change).floor().to_int(1, parts) else panic("a rate is out of range")
 }
