@@ -94,6 +94,7 @@ pub fn SlowStage.new(settings: Settings) -> SlowStage {
   require settings.problem() is none
 
   claim result.follows(settings)
+  claim result.gain() == unity
 
   SlowStage {
     target_rms: F64(full_scale) * factor_of(settings.target_db),
@@ -127,6 +128,14 @@ fn rate_of(db_per_second: F64, sample_rate: Int) -> Rate {
 
 pub fn SlowStage.gain(self) -> Gain { @gain_in_parts / parts }
 
+// Says that one frame's gain may follow another's. It's within the limits, and has moved no faster
+// than the rates, apart from less than 1 that comes of rounding each gain down.
+pub spec fn SlowStage.may_move(self, from: Int, to: Int) -> Bool {
+  @min_gain <= to <= @max_gain
+    and (to - from - 1) * parts < from * @rise
+    and (from - to - 1) * parts < from * @fall
+}
+
 // Returns the gain for the stream's next frame.
 pub fn SlowStage.step(edit self, frame: Frame) -> Gain {
   claim result == @gain() and @min_gain <= result <= @max_gain
@@ -136,6 +145,10 @@ pub fn SlowStage.step(edit self, frame: Frame) -> Gain {
   claim if frame.is_within(@silence) or not @meter.is_over(@silence) { result == old @gain() }
   claim @meter.window.items()
     == (old @meter).window.items()[1..] + [frame.left * frame.left + frame.right * frame.right]
+
+  // It keeps to its rates, down to the fractions that the result leaves out.
+  claim -(old @gain()) * @fall <= @gain_in_parts - old @gain_in_parts <= (old @gain()) * @rise
+  claim @may_move(old @gain(), result)
 
   @meter.add(frame)
   @word_meter.add(frame)
