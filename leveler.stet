@@ -6,7 +6,7 @@ must only panic explicitly
 import ./src/audio { Amplitude, Frame }
 import ./src/fast_stage { AppliedGain, FastStage }
 import ./src/settings { BadSetting, Settings, amplitude_of, is_amplitude_of }
-import ./src/slow_stage { SlowStage }
+import ./src/slow_stage { History, SlowStage }
 
 // `output` or `gains` is too short. Nothing has changed, so call again with room for `needed`.
 pub data NoRoom { needed: Size }
@@ -17,7 +17,12 @@ pub type Leveler {
   fast: FastStage,
   // The newest frames in the fast stage's delay are the stream's, and the rest are padding.
   pending: Size = 0,
+  // The rest is only for proofs, and a build leaves it out.
   settings: ProofOnly<Settings>,
+  // Every frame that has gone in, and its slow gain.
+  past: ProofOnly<History> = proof_only(History { frames: [], gains: [] }),
+  // Every gain that has been written for the caller.
+  record: ProofOnly<List<AppliedGain>> = proof_only([]),
 }
   claim @pending <= @fast.line.length()
   // It works by the settings that it was made with, for as long as it lasts.
@@ -26,10 +31,34 @@ pub type Leveler {
   claim @fast.hold_frames == @settings.sample_rate * (@settings.lookahead_ms + 25) / 1000
   claim @fast.release_frames == @settings.sample_rate * @settings.release_ms / 1000
   claim @slow.follows(@settings)
+  // Each frame that has gone in is either in the record or still held, with its own slow gain.
+  claim @slow.has_lived(@past) and @past.frames.size == @record.size + @pending
+  claim every at, gain in @record { gain.slow == @past.gains[at] }
+  claim @held() == @past.frames[@record.size..]
+  claim every i in 0..@pending {
+    @fast.line.items()[@delay() - @pending + i].slow == @past.gains[@record.size + i]
+  }
 
 // The frames that have gone in and haven't come out, oldest first.
 spec fn Leveler.held(self) -> [Frame] {
   @fast.line.items()[@delay() - @pending..].map(waiting => waiting.frame)
+}
+
+// The slow gain starts at 0 dB, and carries on across a flush.
+spec fn Leveler.slow_before(self, at: Int) -> Int {
+  if 0 < at <= @record.size { @record[at - 1].slow } else { audio.unity }
+}
+
+// In all of the record so far, no silent frame has a different slow gain from the frame before it.
+spec fn Leveler.holds_in_silence(self) -> Bool {
+  every at, gain in @record {
+    if @slow.ends_in_silence(@past.frames[..at + 1]) { gain.slow == @slow_before(at) }
+  }
+}
+
+// In all of the record so far, the slow gain is within its limits, and no faster than its rates.
+spec fn Leveler.keeps_to_rates(self) -> Bool {
+  every at, gain in @record { @slow.may_move(@slow_before(at), gain.slow) }
 }
 
 // The fast gain stays down this long after a peak. It's half a cycle at 20 Hz, so the gain doesn't
@@ -39,7 +68,7 @@ const peak_hold_ms = 25
 // Makes a leveler. This is the only call that allocates.
 export fn Leveler.new(settings: Settings) -> Leveler fails BadSetting {
   claim fails == (settings.problem() is not none)
-  claim if succeeds { result.held().size == 0 }
+  claim if succeeds { result.held().size == 0 and result.record.size == 0 }
   claim if succeeds { identical(result.settings, settings) }
 
   if settings.problem() is some(problem) { fail problem }
@@ -85,6 +114,12 @@ export fn Leveler.push(
     every i in 0..ready { output[i].is_scaled_from(stream[i], gains[i].total) }
   }
 
+  claim if succeeds {
+    @past.frames == old @past.frames + input and @record == old @record + gains[..ready]
+  }
+
+  claim @holds_in_silence() and @keeps_to_rates()
+
   claim identical(@settings, old @settings)
   claim @ceiling() == old @ceiling() and @delay() == old @delay()
 
@@ -97,14 +132,32 @@ export fn Leveler.push(
   needed = max(input.size - padding, 0)
   if output.size < needed or gains.size < needed { fail NoRoom { needed } }
 
+  spec var past = @past
   for at, frame in input {
-    leveled = @fast.step(frame, @slow.step(frame))
+    invariant @slow.follows(@settings) and @slow.has_lived(past)
+    invariant past.frames == @past.frames + input[..at] and @past.gains.is_prefix_of(past.gains)
+    invariant every i in max(padding - at, 0)..@fast.line.length() {
+      @fast.line.items()[i].slow == past.gains[@record.size + at - padding + i]
+    }
+
+    invariant every i in max(padding - at, 0)..@fast.line.length() {
+      @fast.line.items()[i].frame == stream[at - padding + i]
+    }
+
+    invariant every i in 0..at - padding { gains[i].slow == past.gains[@record.size + i] }
+    invariant every i in 0..at - padding { output[i].is_scaled_from(stream[i], gains[i].total) }
+
+    slow = @slow.step(frame)
+    spec past = past.followed_by(frame, slow)
+    leveled = @fast.step(frame, slow)
     if at >= padding {
       (output[at - padding], gains[at - padding]) = (leveled.frame, leveled.gain)
     }
   }
 
   @pending += input.size - needed
+  @past = proof_only(past)
+  @record = proof_only(@record + gains[..needed])
   needed
 }
 
@@ -127,6 +180,14 @@ export fn Leveler.flush(edit self, edit output: [Frame], edit gains: [AppliedGai
     every i in 0..tail.size { output[i].is_scaled_from(tail[i], gains[i].total) }
   }
 
+  claim if succeeds {
+    @past.frames == old @past.frames and @record == old @record + gains[..tail.size]
+  }
+
+  // Over the leveler's whole life, as many frames have now come out as went in.
+  claim if succeeds { @record.size == @past.frames.size }
+  claim @holds_in_silence() and @keeps_to_rates()
+
   claim identical(@settings, old @settings)
   claim @ceiling() == old @ceiling() and @delay() == old @delay()
 
@@ -143,6 +204,7 @@ export fn Leveler.flush(edit self, edit output: [Frame], edit gains: [AppliedGai
   for at in 0..@delay() {
     invariant every i in 0..before.size - at { @fast.line.items()[i] == before[at + i] }
     invariant every i in 0..at - padding { output[i].is_scaled_from(tail[i], gains[i].total) }
+    invariant every i in 0..at - padding { gains[i].slow == @past.gains[@record.size + i] }
 
     leveled = @fast.step(audio.zero_frame, audio.unity)
     if at >= padding {
@@ -151,5 +213,6 @@ export fn Leveler.flush(edit self, edit output: [Frame], edit gains: [AppliedGai
   }
 
   @pending = 0
+  @record = proof_only(@record + gains[..needed])
   needed
 }

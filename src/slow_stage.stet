@@ -94,7 +94,7 @@ pub fn SlowStage.new(settings: Settings) -> SlowStage {
   require settings.problem() is none
 
   claim result.follows(settings)
-  claim result.gain() == unity
+  claim result.has_lived(History { frames: [], gains: [] })
 
   SlowStage {
     target_rms: F64(full_scale) * factor_of(settings.target_db),
@@ -136,6 +136,45 @@ pub spec fn SlowStage.may_move(self, from: Int, to: Int) -> Bool {
     and (from - to - 1) * parts < from * @fall
 }
 
+// Every frame that a stage has heard, and the gain that it gave each. Only proofs keep one.
+pub spec data History { frames: List<Frame>, gains: List<Int> }
+
+pub spec fn History.followed_by(self, frame: Frame, gain: Int) -> History {
+  History { frames: @frames + [frame], gains: @gains + [gain] }
+}
+
+// The gain starts at 0 dB.
+pub spec fn History.gain_before(self, at: Int) -> Int {
+  if 0 < at <= @gains.size { @gains[at - 1] } else { unity }
+}
+
+// The energy of each of the last `window` frames. There's none before the first frame.
+spec fn last_energies(frames: [Frame], window: Size) -> [Int] {
+  range_list(frames.size - window, frames.size).map(at => {
+    if at < 0 { return 0 }
+    frames[at].left * frames[at].left + frames[at].right * frames[at].right
+  })
+}
+
+// Says that the last of these frames is silent, as NOTES.md defines that.
+pub spec fn SlowStage.ends_in_silence(self, frames: [Frame]) -> Bool {
+  window = @meter.window.length()
+  last = frames.last() else return false
+  last.is_within(@silence)
+    or last_energies(frames, window).sum() <= 2 * window * @silence * @silence
+}
+
+// Says that the stage is up to date with this history, and has kept its rules all through it.
+pub spec fn SlowStage.has_lived(self, past: History) -> Bool {
+  past.frames.size == past.gains.size
+    and @meter.window.items() == last_energies(past.frames, @meter.window.length())
+    and @gain() == past.gain_before(past.gains.size)
+    and every at, gain in past.gains {
+      @may_move(past.gain_before(at), gain)
+        and if @ends_in_silence(past.frames[..at + 1]) { gain == past.gain_before(at) }
+    }
+}
+
 // Returns the gain for the stream's next frame.
 pub fn SlowStage.step(edit self, frame: Frame) -> Gain {
   claim result == @gain() and @min_gain <= result <= @max_gain
@@ -149,6 +188,10 @@ pub fn SlowStage.step(edit self, frame: Frame) -> Gain {
   // It keeps to its rates, down to the fractions that the result leaves out.
   claim -(old @gain()) * @fall <= @gain_in_parts - old @gain_in_parts <= (old @gain()) * @rise
   claim @may_move(old @gain(), result)
+
+  claim every past: History {
+    if (old self).has_lived(past) { @has_lived(past.followed_by(frame, result)) }
+  }
 
   @meter.add(frame)
   @word_meter.add(frame)
