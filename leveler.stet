@@ -11,6 +11,9 @@ import ./src/slow_stage { History, SlowStage }
 // `output` or `gains` is too short. Nothing has changed, so call again with room for `needed`.
 pub data NoRoom { needed: Size }
 
+// Where each stream starts in a leveler's record. A flush ends one stream and starts the next.
+spec data Streams { starts: List<Int> }
+
 // The state of one stereo stream.
 pub type Leveler {
   slow: SlowStage,
@@ -23,6 +26,7 @@ pub type Leveler {
   past: ProofOnly<History> = proof_only(History { frames: [], gains: [] }),
   // Every gain that has been written for the caller.
   record: ProofOnly<List<AppliedGain>> = proof_only([]),
+  streams: ProofOnly<Streams> = proof_only(Streams { starts: [0] }),
 }
   claim @pending <= @fast.line.length()
   // It works by the settings that it was made with, for as long as it lasts.
@@ -38,6 +42,13 @@ pub type Leveler {
   claim every i in 0..@pending {
     @fast.line.items()[@delay() - @pending + i].slow == @past.gains[@record.size + i]
   }
+  claim every gain in @record { gain.total == gain.slow * gain.fast / audio.unity }
+  // The fast gain has eased down so far, and will for the next frame out.
+  claim @eases_down()
+  claim @streams.starts.has(@record.size)
+    or (@pending == @delay()
+      and @record.last() is some(last)
+      and @fast.may_fall(last.fast, @fast.gain))
 
 // The frames that have gone in and haven't come out, oldest first.
 spec fn Leveler.held(self) -> [Frame] {
@@ -61,6 +72,13 @@ spec fn Leveler.keeps_to_rates(self) -> Bool {
   every at, gain in @record { @slow.may_move(@slow_before(at), gain.slow) }
 }
 
+// In all of the record so far, the fast gain never jumps down in the course of a stream.
+spec fn Leveler.eases_down(self) -> Bool {
+  every at in 1..@record.size {
+    @streams.starts.has(at) or @fast.may_fall(@record[at - 1].fast, @record[at].fast)
+  }
+}
+
 // The fast gain stays down this long after a peak. It's half a cycle at 20 Hz, so the gain doesn't
 // follow a bass note's waveform and distort it.
 const peak_hold_ms = 25
@@ -69,6 +87,7 @@ const peak_hold_ms = 25
 export fn Leveler.new(settings: Settings) -> Leveler fails BadSetting {
   claim fails == (settings.problem() is not none)
   claim if succeeds { result.held().size == 0 and result.record.size == 0 }
+  claim if succeeds { result.streams.starts == [0] }
   claim if succeeds { identical(result.settings, settings) }
 
   if settings.problem() is some(problem) { fail problem }
@@ -118,7 +137,8 @@ export fn Leveler.push(
     @past.frames == old @past.frames + input and @record == old @record + gains[..ready]
   }
 
-  claim @holds_in_silence() and @keeps_to_rates()
+  claim @streams.starts == old @streams.starts
+  claim @holds_in_silence() and @keeps_to_rates() and @eases_down()
 
   claim identical(@settings, old @settings)
   claim @ceiling() == old @ceiling() and @delay() == old @delay()
@@ -146,6 +166,15 @@ export fn Leveler.push(
 
     invariant every i in 0..at - padding { gains[i].slow == past.gains[@record.size + i] }
     invariant every i in 0..at - padding { output[i].is_scaled_from(stream[i], gains[i].total) }
+    invariant every i in 0..at - padding {
+      gains[i].total == gains[i].slow * gains[i].fast / audio.unity
+    }
+
+    invariant every i in 1..at - padding { @fast.may_fall(gains[i - 1].fast, gains[i].fast) }
+    invariant if at > padding { @fast.may_fall(gains[at - padding - 1].fast, @fast.gain) }
+    invariant if padding == 0 {
+      (old @fast).gain == if at == 0 { @fast.gain } else { gains[0].fast }
+    }
 
     slow = @slow.step(frame)
     spec past = past.followed_by(frame, slow)
@@ -186,7 +215,8 @@ export fn Leveler.flush(edit self, edit output: [Frame], edit gains: [AppliedGai
 
   // Over the leveler's whole life, as many frames have now come out as went in.
   claim if succeeds { @record.size == @past.frames.size }
-  claim @holds_in_silence() and @keeps_to_rates()
+  claim if succeeds { @streams.starts == old @streams.starts + [@record.size] }
+  claim @holds_in_silence() and @keeps_to_rates() and @eases_down()
 
   claim identical(@settings, old @settings)
   claim @ceiling() == old @ceiling() and @delay() == old @delay()
@@ -205,6 +235,15 @@ export fn Leveler.flush(edit self, edit output: [Frame], edit gains: [AppliedGai
     invariant every i in 0..before.size - at { @fast.line.items()[i] == before[at + i] }
     invariant every i in 0..at - padding { output[i].is_scaled_from(tail[i], gains[i].total) }
     invariant every i in 0..at - padding { gains[i].slow == @past.gains[@record.size + i] }
+    invariant every i in 0..at - padding {
+      gains[i].total == gains[i].slow * gains[i].fast / audio.unity
+    }
+
+    invariant every i in 1..at - padding { @fast.may_fall(gains[i - 1].fast, gains[i].fast) }
+    invariant if at > padding { @fast.may_fall(gains[at - padding - 1].fast, @fast.gain) }
+    invariant if padding == 0 {
+      (old @fast).gain == if at == 0 { @fast.gain } else { gains[0].fast }
+    }
 
     leveled = @fast.step(audio.zero_frame, audio.unity)
     if at >= padding {
@@ -214,5 +253,6 @@ export fn Leveler.flush(edit self, edit output: [Frame], edit gains: [AppliedGai
 
   @pending = 0
   @record = proof_only(@record + gains[..needed])
+  @streams = proof_only(Streams { starts: @streams.starts + [@record.size] })
   needed
 }

@@ -74,6 +74,12 @@ pub fn FastStage.new(
   FastStage { ceiling, hold_frames, release_frames, line: DelayLine.new(lookahead_frames, blank) }
 }
 
+// Says that a step from one frame's gain to the next's is no steeper than a fade to nothing over
+// the whole lookahead.
+pub spec fn FastStage.may_fall(self, from: Int, to: Int) -> Bool {
+  from - to <= unity.ceil_div(@line.length())
+}
+
 // Takes a frame and the slow stage's gain for it, and returns the oldest frame, leveled.
 pub fn FastStage.step(edit self, frame: Frame, slow: Gain) -> Leveled {
   spec before = (old @line).items()
@@ -85,7 +91,7 @@ pub fn FastStage.step(edit self, frame: Frame, slow: Gain) -> Leveled {
   claim result.gain.total == result.gain.slow * result.gain.fast / unity
 
   // The gain never jumps down.
-  claim old @gain - @gain <= unity.ceil_div(@line.length())
+  claim @may_fall(old @gain, @gain)
 
   claim @line.length() == before.size
   claim every i in 0..last { @line.items()[i] == before[i + 1] }
