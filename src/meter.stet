@@ -31,7 +31,11 @@ pub fn Meter.add(edit self, frame: Frame) {
 }
 
 // Returns the mean of the squares of the window's samples, which is the square of its RMS level.
-pub fn Meter.power(self) -> F64 { F64(@total) / F64(2 * @window.length()) }
+pub fn Meter.power(self) -> F64 {
+  claim result >= 0.0
+
+  F64(@total) / F64(2 * @window.length())
+}
 
 // Returns whether the window's RMS level is over `level`. This is exact.
 pub fn Meter.is_over(self, level: Amplitude) -> Bool {

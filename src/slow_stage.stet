@@ -42,6 +42,8 @@ type PauseDetector { loudest_word: RecentPeak }
 
 // Counts a frame that isn't silent, and returns whether it's part of a pause.
 fn PauseDetector.step(edit self, power: F64, word_power: F64, average_power: F64) -> Bool {
+  proved require power >= 0.0 and word_power >= 0.0
+
   // A word's meter lags, and would otherwise carry the word on into the pause after it.
   @loudest_word.add(min(word_power, power))
   if power > average_power * pause_share { return false }
@@ -80,6 +82,7 @@ pub spec fn SlowStage.follows(self, settings: Settings) -> Bool {
     and @meter.window.length() == settings.sample_rate * 20 / 1000
     and @word_meter.window.length() == settings.sample_rate * 200 / 1000
     and @power.span == settings.sample_rate * settings.average_ms / 1000
+    and @pause.loudest_word.span == settings.sample_rate * settings.pause_ms / 1000
 }
 
 spec fn is_gain_of(gain: Gain, db: F64) -> Bool {
