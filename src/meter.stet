@@ -6,6 +6,9 @@ import ./delay_line { DelayLine }
 // The sum of the squares of a frame's two samples.
 type Energy = Int where 0 <= it <= 1 << 31
 
+// A little over the power of the loudest frame.
+pub const max_power = 1.1e9
+
 // Any window up to this long has a total that fits in an Int.
 const max_window = 1 << 30
 
@@ -32,7 +35,8 @@ pub fn Meter.add(edit self, frame: Frame) {
 
 // Returns the mean of the squares of the window's samples, which is the square of its RMS level.
 pub fn Meter.power(self) -> F64 {
-  claim result >= 0.0
+  claim 0.0 <= result <= max_power
+  claim result == F64(@total) / F64(2 * @window.length())
 
   F64(@total) / F64(2 * @window.length())
 }

@@ -1,8 +1,8 @@
 // The slow stage, which steers the program's average level toward the target.
 
 import ./audio { Amplitude, Frame, Gain, full_scale, unity }
-import ./meter { Meter }
-import ./recent_peak { RecentPeak }
+import ./meter { Meter, max_power }
+import ./recent_peak { Reading, RecentPeak, have_aged }
 import ./settings { Settings, amplitude_of, factor_of, is_amplitude_of }
 
 // Long enough to cover a cycle of mains hum, and short enough to see the gaps between words.
@@ -18,15 +18,28 @@ type Rate = Int where 0 <= it <= parts
 // The mean of all the values so far, until there are `span` of them. After that, old ones fade
 // away. So the start of a stream isn't judged against a made-up past.
 type Average { span: Size, count: Size = 0, value: F64 = 0.0 }
+  // It's never infinite or NaN, which no later audio could mend.
+  claim @span > 0 and 0.0 <= @value <= 2.0 * max_power
 
 // A value counts as at most this many times the average. A knock on the microphone is the fast
 // stage's job, and would otherwise duck the program for seconds.
 const max_surge = 8.0
 
 fn Average.add(edit self, value: F64) {
+  proved require 0.0 <= value <= max_power
+
   counted = if @count == 0 { value } else { min(value, @value * max_surge) }
   if @count < @span { @count += 1 }
-  @value += (counted - @value) / F64(@count)
+  gap = counted - @value
+  change = gap / F64(@count)
+  prove 0.0 <= counted <= max_power
+  prove F64(@count) >= 1.0
+  prove if gap >= 0.0 { 0.0 <= change <= gap }
+  prove if gap < 0.0 { gap <= change <= 0.0 }
+  prove gap >= -@value
+  prove @value + change >= 0.0
+  prove @value + change <= 2.0 * max_power by { cases gap >= 0.0 }
+  @value += change
 }
 
 // A pause has at most this share of the program's power, which is 15 dB under it.
@@ -44,11 +57,29 @@ type PauseDetector { loudest_word: RecentPeak }
 fn PauseDetector.step(edit self, power: F64, word_power: F64, average_power: F64) -> Bool {
   proved require power >= 0.0 and word_power >= 0.0
 
+  claim every word in (old @loudest_word).readings {
+    if word.age <= @loudest_word.span
+        and power <= word.power * 0.0316
+        and power <= average_power * 0.0316 {
+      result
+    }
+  }
+
   // A word's meter lags, and would otherwise carry the word on into the pause after it.
   @loudest_word.add(min(word_power, power))
   if power > average_power * pause_share { return false }
 
   // Words age only during a drop, so a sentence that trails off still gets a whole pause.
+  prove every word in (old @loudest_word).readings {
+    if word.age <= @loudest_word.span { word.power <= @loudest_word.power }
+  }
+
+  prove every word in (old @loudest_word).readings {
+    if word.power <= @loudest_word.power {
+      word.power * 0.0316 <= @loudest_word.power * pause_share
+    }
+  }
+
   is_pause = power <= @loudest_word.power * pause_share
   @loudest_word.tick()
   is_pause
@@ -178,6 +209,13 @@ pub spec fn SlowStage.has_lived(self, past: History) -> Bool {
     }
 }
 
+// The level of the 200 ms that end with each frame that wasn't silent. A word's age counts the
+// frames since then that were 15 dB under the average.
+spec fn SlowStage.words(self) -> [Reading] { @pause.loudest_word.readings }
+
+// Says that the level of the last 20 ms is 15 dB or more under this power.
+spec fn SlowStage.is_far_under(self, power: F64) -> Bool { @meter.power() <= power * 0.0316 }
+
 // Returns the gain for the stream's next frame.
 pub fn SlowStage.step(edit self, frame: Frame) -> Gain {
   claim result == @gain() and @min_gain <= result <= @max_gain
@@ -187,6 +225,27 @@ pub fn SlowStage.step(edit self, frame: Frame) -> Gain {
   claim if frame.is_within(@silence) or not @meter.is_over(@silence) { result == old @gain() }
   claim @meter.window.items()
     == (old @meter).window.items()[1..] + [frame.left * frame.left + frame.right * frame.right]
+
+  // Nor does a pause, as README.md defines one, and neither of them counts toward the average.
+  spec average = (old @power).value
+  claim if not @meter.is_over(@silence) { identical(@power, old @power) }
+  claim every word in (old self).words() {
+    if word.age <= @pause.loudest_word.span
+        and @is_far_under(word.power)
+        and @is_far_under(average) {
+      result == old @gain() and identical(@power, old @power)
+    }
+  }
+
+  // No word is missed, and words age only during a drop.
+  claim @word_meter.window.items()
+    == (old @word_meter).window.items()[1..] + [frame.left * frame.left + frame.right * frame.right]
+  claim if @meter.is_over(@silence) {
+    word = Reading { power: min(@word_meter.power(), @meter.power()), age: 0, slots_ago: 0 }
+    have_aged((old self).words() + [word], @words(), if @is_far_under(average) { 1 } else { 0 })
+  } else {
+    identical(@words(), (old self).words())
+  }
 
   // It keeps to its rates, down to the fractions that the result leaves out.
   claim -(old @gain()) * @fall <= @gain_in_parts - old @gain_in_parts <= (old @gain()) * @rise
