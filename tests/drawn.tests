@@ -57,3 +57,23 @@ pub fn show(seed: u64) -> List<Frame> {
   frames.truncate(3000)
   frames
 }
+
+// Returns settings under which a show lasts 1 to 3 s, and has time for words, pauses and longer
+// drops. Dials seldom line up like that.
+pub fn brisk_settings(seed: u64) -> Settings {
+  var rng = random.new(~seed)
+  Settings {
+    sample_rate: 1000 + rng.below(2001),
+    ceiling_db: -30.0 * rng.float(),
+    lookahead_ms: 1 + rng.below(30),
+    release_ms: 1 + rng.below(300),
+    target_db: -40.0 * rng.float(),
+    silence_db: -90.0 + 60.0 * rng.float(),
+    max_boost_db: 42.0 * rng.float(),
+    max_cut_db: 42.0 * rng.float(),
+    rise_db_per_second: 10.0.pow(4.0 * rng.float() - 1.0),
+    fall_db_per_second: 10.0.pow(4.0 * rng.float() - 1.0),
+    average_ms: 1 + rng.below(1 << rng.below(12)),
+    pause_ms: rng.below(1 << rng.below(11)),
+  }
+}

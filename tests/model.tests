@@ -1,0 +1,92 @@
+// A plain model of the slow stage, written from README.md and NOTES.md. It shares no code with the
+// real one, so that a slip can't change both.
+
+import ../src/audio { Frame }
+import ../src/settings { Settings }
+
+const unity = 16_777_216.0
+
+// What a frame is. A word may stay recent 1% over its time, and if that decides it, it's `either`.
+pub type Kind = silence | pause | program | quieter_program | either
+
+// `heard_at` is how many frames of drop had gone by.
+type Word { power: F64, heard_at: Int }
+
+pub type Model {
+  settings: Settings,
+  // The energy of the first n frames, for each n.
+  energies: List<Int> = [0],
+  words: List<Word> = [],
+  drop_frames: Int = 0,
+  average: F64 = 0.0,
+  averaged_frames: Int = 0,
+}
+
+pub fn Model.new(settings: Settings) -> Model { Model { settings } }
+
+fn factor(db: F64) -> F64 { 10.0.pow(db / 20.0) }
+
+fn Model.frames(self, ms: Int) -> Int { @settings.sample_rate * ms / 1000 }
+
+fn Model.threshold(self) -> F64 { (32_767.0 * factor(@settings.silence_db)).floor() }
+
+// Returns the mean square of the samples in the last `ms`.
+fn Model.power(self, ms: Int) -> F64 {
+  now = @energies.size - 1
+  F64(@energies[now] - @energies[max(now - @frames(ms), 0)]) / F64(2 * @frames(ms))
+}
+
+fn Model.is_far_under(self, power: F64) -> Bool { @power(20) <= power * 0.0316 }
+
+fn Model.is_far_under_a_word(self, max_age: Int) -> Bool {
+  @words.any(word => @drop_frames - word.heard_at <= max_age and @is_far_under(word.power))
+}
+
+pub fn Model.hear(edit self, frame: Frame) -> Kind {
+  @energies.push(@energies[@energies.size - 1] + Int(frame.left).pow(2) + Int(frame.right).pow(2))
+  if @power(20) <= @threshold() * @threshold() { return :silence }
+
+  // An older word that's no louder than this one can't matter again.
+  power = min(@power(200), @power(20))
+  while @words.last() is some(word) and word.power <= power { _ = @words.pop() }
+  @words.push(Word { power, heard_at: @drop_frames })
+  if not @is_far_under(@average) { return :program }
+
+  span = @frames(@settings.pause_ms)
+  kind: Kind = if @is_far_under_a_word(span) {
+    :pause
+  } else if @is_far_under_a_word(span + span / 100) {
+    :either
+  } else {
+    :quieter_program
+  }
+
+  @drop_frames += 1
+  kind
+}
+
+// Returns what the average would be if the latest frame counted toward it.
+fn Model.next_average(self) -> F64 {
+  if @averaged_frames == 0 { return @power(20) }
+  weight = min(@averaged_frames + 1, @frames(@settings.average_ms))
+  @average + (min(@power(20), 8.0 * @average) - @average) / F64(weight)
+}
+
+// Counts the latest frame toward the average.
+pub fn Model.count_frame(edit self) {
+  @average = @next_average()
+  @averaged_frames += 1
+}
+
+// Returns the gain that follows `before`, if the latest frame is part of the program.
+pub fn Model.steered(self, frame: Frame, before: F64) -> F64 {
+  if F64(max(Int(frame.left).abs(), Int(frame.right).abs())) <= @threshold() { return before }
+
+  frames_per_second = F64(@settings.sample_rate)
+  wanted = 32_767.0 * factor(@settings.target_db) / @next_average().sqrt()
+  allowed = unity * wanted.clamp(factor(-@settings.max_cut_db), factor(@settings.max_boost_db))
+  allowed.clamp(
+    before * factor(-@settings.fall_db_per_second / frames_per_second),
+    before * factor(@settings.rise_db_per_second / frames_per_second),
+  )
+}
