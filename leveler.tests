@@ -350,3 +350,72 @@ test "the drawn shows have plenty of each kind of frame for the model to check" 
     expect kinds.count(other => other == kind) > 2000
   }
 }
+
+// An average of under 100 ms can follow the level down into a pause, as README.md says.
+type AverageMs = Int where 100 <= it <= 60_000
+type PauseMs = Int where 21 <= it <= 6000
+
+// The noise is from 16 dB to 60 dB under the program.
+type Scene { program: Int where 1000 <= it <= 32_767, noise_divisor: Int where 64 <= it <= 10_000 }
+
+test "noise in a pause is never turned up, once the meter has caught up" (
+  dials: Dials,
+  average_ms: AverageMs,
+  pause_ms: PauseMs,
+  scene: Scene,
+) {
+  settings = Settings { ..dials.settings(), sample_rate: second, average_ms, pause_ms }
+  noise = i16(scene.program * 10 / scene.noise_divisor)
+  out = level(settings, square(1000, i16(scene.program)) + square(pause_ms, noise))
+  during = out.gains[1020 * second / 1000..]
+  expect during.all(gain => gain.slow == during[0].slow)
+}
+
+// Returns the highest fast gain that keeps a frame under the ceiling.
+fn room_for(frame: Frame, slow: u32, ceiling: Int) -> Int {
+  boosted = max(Int(frame.left).abs(), Int(frame.right).abs()) * Int(slow)
+  min(ceiling * audio.unity * audio.unity / max(boosted, 1), audio.unity)
+}
+
+test "the fast gain stays down after each peak, and recovers unless one is near" (seed: u64) {
+  (settings, input) = (drawn.brisk_settings(seed), drawn.show(seed))
+  leveler = Leveler.new(settings)
+  gains = level(settings, input).gains
+  room = List.filled_by(input.size, at => room_for(input[at], gains[at].slow, leveler.ceiling()))
+  (hold, delay) = (settings.sample_rate * 25 / 1000, leveler.delay())
+  for at in 1..gains.size {
+    expect room[max(at - hold, 0)..=at].all(highest => gains[at].fast <= highest)
+
+    // A peak that comes while a higher one is being held can be held for a second turn.
+    near = room[max(at - 2 * (hold + 1) - delay, 0)..min(at + delay, room.size)]
+    expect gains[at].fast > gains[at - 1].fast or near.any(highest => highest <= gains[at].fast)
+  }
+}
+
+test "the record doesn't depend on the chunks, with any settings" (
+  dials: Dials,
+  seed: u64,
+  sizes: List<u8>,
+) {
+  input = drawn.show(seed)
+  var chunks = List<List<Frame>>(), rest = input[..]
+  for size in sizes {
+    chunks.push(copy rest.first_items(size))
+    rest = rest[min(size, rest.size)..]
+  }
+
+  chunks.push(copy rest)
+  var leveler = Leveler.new(dials.settings())
+  expect play(edit leveler, chunks) == level(dials.settings(), input)
+}
+
+type Cut = Int where 0 <= it <= 3000
+
+test "a flush keeps the slow gain and the average" (seed: u64, cut: Cut) {
+  (settings, input) = (drawn.brisk_settings(seed), drawn.show(seed))
+  var leveler = Leveler.new(settings)
+  first = play(edit leveler, [copy input[..cut]])
+  rest = play(edit leveler, [copy input[cut..]])
+  expect (first.gains + rest.gains).map(gain => gain.slow)
+    == level(settings, input).gains.map(gain => gain.slow)
+}
