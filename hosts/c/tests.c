@@ -11,8 +11,7 @@ enum { RATE = 48000, FRAMES = 20 * RATE };
 static leveler_Frame input[FRAMES], output[FRAMES];
 static leveler_AppliedGain gains[FRAMES];
 
-static leveler_Leveler new_leveler(void) {
-  leveler_Settings settings = leveler_default_settings(RATE);
+static leveler_Leveler new_leveler(leveler_Settings settings) {
   leveler_LevelerOrBadSetting made = leveler_Leveler_new(&settings);
   assert(made.kind == leveler_LevelerOrBadSetting_ok);
   return made.ok;
@@ -45,15 +44,14 @@ static int64_t energy_of(leveler_Frame frame) {
   return (int64_t)frame.left * frame.left + (int64_t)frame.right * frame.right;
 }
 
-// The default threshold is a sample of 103, and 20 ms is 960 frames.
-static void check_that_silence_holds_the_slow_gain(void) {
+static void check_that_silence_holds_the_slow_gain(int64_t threshold, size_t window) {
   int64_t energy = 0, rises = 0, silent = 0;
   for (size_t i = 0; i < FRAMES; i++) {
-    energy += energy_of(input[i]) - (i < 960 ? 0 : energy_of(input[i - 960]));
-    bool is_small = abs(input[i].left) <= 103 && abs(input[i].right) <= 103;
+    energy += energy_of(input[i]) - (i < window ? 0 : energy_of(input[i - window]));
+    bool is_small = abs(input[i].left) <= threshold && abs(input[i].right) <= threshold;
     uint32_t before = i == 0 ? leveler_unity : gains[i - 1].slow;
     rises += gains[i].slow > before;
-    if (is_small || energy <= 2 * 960 * 103 * 103) {
+    if (is_small || energy <= 2 * (int64_t)window * threshold * threshold) {
       assert(gains[i].slow == before);
       silent++;
     }
@@ -62,15 +60,34 @@ static void check_that_silence_holds_the_slow_gain(void) {
   assert(rises > RATE && silent > RATE);
 }
 
-static void test_a_stream_in_uneven_chunks(void) {
+// Each gain is rounded down, so a step can be 1 over its rate.
+static void check_the_slow_gains_rates(leveler_Settings settings) {
+  double rise = pow(10, settings.rise_db_per_second / settings.sample_rate / 20);
+  double fall = pow(10, -settings.fall_db_per_second / settings.sample_rate / 20);
+  size_t full_rises = 0, full_falls = 0;
+  for (size_t i = 1; i < FRAMES; i++) {
+    double before = gains[i - 1].slow, now = gains[i].slow;
+    assert(before * fall - 1 <= now && now <= before * rise + 1);
+    full_rises += now > before && now >= before * rise - 3;
+    full_falls += now < before && now <= before * fall + 3;
+  }
+
+  assert(full_rises > 1000 && full_falls > 1000);
+}
+
+// What some settings should come to, in frames and sample values.
+typedef struct { int64_t delay, ceiling, threshold; } Expected;
+
+static void test_a_stream_in_uneven_chunks(leveler_Settings settings, Expected expected) {
   fill_input();
 
   // A caller needn't initialize what it lends for the results.
   memset(output, 0xff, sizeof output);
   memset(gains, 0xff, sizeof gains);
 
-  leveler_Leveler leveler = new_leveler();
-  assert(leveler_Leveler_delay(&leveler) == 240 && leveler_Leveler_ceiling(&leveler) == 29203);
+  leveler_Leveler leveler = new_leveler(settings);
+  assert(leveler_Leveler_delay(&leveler) == expected.delay);
+  assert(leveler_Leveler_ceiling(&leveler) == expected.ceiling);
 
   size_t written = 0;
   for (size_t at = 0, size; at < FRAMES; at += size) {
@@ -81,23 +98,40 @@ static void test_a_stream_in_uneven_chunks(void) {
         leveler_Leveler_push(&leveler, chunk, output_from(written), gains_from(written)));
   }
 
-  assert(written == FRAMES - 240);
+  assert(written == FRAMES - (size_t)expected.delay);
   written += count_of(leveler_Leveler_flush(&leveler, output_from(written), gains_from(written)));
   assert(written == FRAMES);
   leveler_drop_Leveler(&leveler);
 
   for (size_t i = 0; i < FRAMES; i++) {
     double factor = (double)gains[i].total / leveler_unity;
-    assert(abs(output[i].left) <= 29203 && abs(output[i].right) <= 29203);
+    assert(abs(output[i].left) <= expected.ceiling && abs(output[i].right) <= expected.ceiling);
     assert(output[i].left == lround(input[i].left * factor));
     assert(output[i].right == lround(input[i].right * factor));
     assert(gains[i].total == (uint64_t)gains[i].slow * gains[i].fast / leveler_unity);
     if (i == 0) continue;
 
-    assert(gains[i - 1].fast <= gains[i].fast + leveler_unity / 240 + 1);
+    assert(gains[i - 1].fast <= gains[i].fast + leveler_unity / expected.delay + 1);
   }
 
-  check_that_silence_holds_the_slow_gain();
+  check_that_silence_holds_the_slow_gain(expected.threshold, (size_t)settings.sample_rate / 50);
+  check_the_slow_gains_rates(settings);
+}
+
+static void test_streams_with_various_settings(void) {
+  test_a_stream_in_uneven_chunks(leveler_default_settings(RATE), (Expected){240, 29203, 103});
+
+  leveler_Settings brisk = {
+      .sample_rate = 8000, .ceiling_db = -12, .lookahead_ms = 2, .release_ms = 10,
+      .target_db = -14, .silence_db = -70, .max_boost_db = 42, .max_cut_db = 42,
+      .rise_db_per_second = 20, .fall_db_per_second = 40, .average_ms = 100, .pause_ms = 0};
+  test_a_stream_in_uneven_chunks(brisk, (Expected){16, 8230, 10});
+
+  leveler_Settings gentle = {
+      .sample_rate = 44100, .ceiling_db = -6, .lookahead_ms = 50, .release_ms = 2000,
+      .target_db = -12, .silence_db = -40, .max_boost_db = 6, .max_cut_db = 3,
+      .rise_db_per_second = 1, .fall_db_per_second = 0.5, .average_ms = 400, .pause_ms = 200};
+  test_a_stream_in_uneven_chunks(gentle, (Expected){2205, 16422, 327});
 }
 
 static void test_the_longest_delay_in_one_chunk(void) {
@@ -123,7 +157,7 @@ static void test_a_bad_setting_is_named(void) {
 }
 
 static void test_missing_buffers(void) {
-  leveler_Leveler leveler = new_leveler();
+  leveler_Leveler leveler = new_leveler(leveler_default_settings(RATE));
   leveler_FrameSlice no_input = {NULL, 0}, chunk = {input, 250};
   leveler_MutableFrameSlice no_output = {NULL, 0};
   leveler_MutableAppliedGainSlice no_gains = {NULL, 0};
@@ -136,7 +170,7 @@ static void test_missing_buffers(void) {
 }
 
 int main(void) {
-  test_a_stream_in_uneven_chunks();
+  test_streams_with_various_settings();
   test_the_longest_delay_in_one_chunk();
   test_a_bad_setting_is_named();
   test_missing_buffers();
