@@ -154,6 +154,7 @@ export fn Leveler.push(
 
   spec var past = @past
   for at, frame in input {
+    // The slow stage has heard the input so far, and its gains wait in the delay with their frames.
     invariant @slow.follows(@settings) and @slow.has_lived(past)
     invariant past.frames == @past.frames + input[..at] and @past.gains.is_prefix_of(past.gains)
     invariant every i in max(padding - at, 0)..@fast.line.length() {
@@ -164,8 +165,7 @@ export fn Leveler.push(
       @fast.line.items()[i].frame == stream[at - padding + i]
     }
 
-    invariant every i in 0..at - padding { gains[i].slow == past.gains[@record.size + i] }
-    invariant every i in 0..at - padding { output[i].is_scaled_from(stream[i], gains[i].total) }
+    // What's been written keeps the record's rules, and joins up with what's before and after it.
     invariant every i in 0..at - padding {
       gains[i].total == gains[i].slow * gains[i].fast / audio.unity
     }
@@ -234,7 +234,6 @@ export fn Leveler.flush(edit self, edit output: [Frame], edit gains: [AppliedGai
   for at in 0..@delay() {
     invariant every i in 0..before.size - at { @fast.line.items()[i] == before[at + i] }
     invariant every i in 0..at - padding { output[i].is_scaled_from(tail[i], gains[i].total) }
-    invariant every i in 0..at - padding { gains[i].slow == @past.gains[@record.size + i] }
     invariant every i in 0..at - padding {
       gains[i].total == gains[i].slow * gains[i].fast / audio.unity
     }

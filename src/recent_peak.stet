@@ -29,16 +29,14 @@ pub type RecentPeak {
   }
   claim every reading in @readings {
     if 0 <= reading.slots_ago < @slots.size {
-      reading.power
-        <= @slots[
-          if reading.slots_ago <= @newest {
-            @newest - reading.slots_ago
-          } else {
-            @newest - reading.slots_ago + @slots.size
-          }
-        ]
+      reading.power <= @slots[@slot_before(reading.slots_ago)]
     }
   }
+
+// The index of the slot that was being filled this many slots ago.
+spec fn RecentPeak.slot_before(self, slots_ago: Int) -> Int {
+  if slots_ago <= @newest { @newest - slots_ago } else { @newest - slots_ago + @slots.size }
+}
 
 // Says that `now` is the same readings as `before`, this many ticks later.
 pub spec fn have_aged(before: [Reading], now: [Reading], ticks: Int) -> Bool {

@@ -65,11 +65,17 @@ fn PauseDetector.step(edit self, power: F64, word_power: F64, average_power: F64
     }
   }
 
+  claim have_aged(
+    (old @loudest_word).readings
+      + [Reading { power: min(word_power, power), age: 0, slots_ago: 0 }],
+    @loudest_word.readings,
+    if power > average_power * 0.0316 { 0 } else { 1 },
+  )
+
   // A word's meter lags, and would otherwise carry the word on into the pause after it.
   @loudest_word.add(min(word_power, power))
   if power > average_power * pause_share { return false }
 
-  // Words age only during a drop, so a sentence that trails off still gets a whole pause.
   prove every word in (old @loudest_word).readings {
     if word.age <= @loudest_word.span { word.power <= @loudest_word.power }
   }
@@ -80,6 +86,7 @@ fn PauseDetector.step(edit self, power: F64, word_power: F64, average_power: F64
     }
   }
 
+  // Words age only during a drop, so a sentence that trails off still gets a whole pause.
   is_pause = power <= @loudest_word.power * pause_share
   @loudest_word.tick()
   is_pause
@@ -209,8 +216,9 @@ pub spec fn SlowStage.has_lived(self, past: History) -> Bool {
     }
 }
 
-// The level of the 200 ms that end with each frame that wasn't silent. A word's age counts the
-// frames since then that were 15 dB under the average.
+// There's a word for each frame whose last 20 ms weren't silent. Its power is that of the last
+// 200 ms or the last 20, whichever is less. Its age counts such frames that were far under the
+// average, from then on.
 spec fn SlowStage.words(self) -> [Reading] { @pause.loudest_word.readings }
 
 // Says that the level of the last 20 ms is 15 dB or more under this power.
