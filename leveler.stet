@@ -233,6 +233,8 @@ export fn Leveler.flush(edit self, edit output: [Frame], edit gains: [AppliedGai
   spec before = @fast.line.items()
   for at in 0..@delay() {
     invariant every i in 0..before.size - at { @fast.line.items()[i] == before[at + i] }
+
+    // What's been written is the tail, and keeps the record's rules.
     invariant every i in 0..at - padding { output[i].is_scaled_from(tail[i], gains[i].total) }
     invariant every i in 0..at - padding {
       gains[i].total == gains[i].slow * gains[i].fast / audio.unity
