@@ -1,5 +1,11 @@
 # Notes
 
+## Open question
+Should `average_ms` under 100 be refused? So short an average follows the level down, so a noisy
+pause may never be 15 dB under it, and is turned up. At 5 ms that happens to noise that's 20 dB under
+the program, and at 30 ms to noise that's 16 dB under. For now it's allowed, and the header warns of
+it.
+
 ## Rules that must always hold
 1. No output sample exceeds the ceiling.
 2. Both channels always get the same gain, and it's the gain in the record.
@@ -27,7 +33,9 @@
   the slowest rates, and faster ones lose less.
 - Silence and pauses aren't part of the average level, and silence doesn't use up a pause's time.
 - A burst counts toward the average as at most 9 dB over it, so a knock doesn't duck what follows.
-- The fast gain stays down for 25 ms after a peak. It may recover during silence.
+- The fast gain stays down for 25 ms after a peak, or for up to twice that plus the lookahead if a
+  higher one came just before. It may recover during silence.
 - The output has no leading padding. The first pushes write fewer frames, until the delay has filled.
 - The output doesn't depend on how the input is cut into chunks.
-- A leveler can be used again after a flush, and keeps its slow gain and its average.
+- A leveler can be used again after a flush, and keeps its slow gain and its average. What follows
+  is a new stream, so if it opens on a peak, its fast gain is already down on its first frame.

@@ -11,9 +11,10 @@ sudden peaks, without pumping up the background noise in pauses. It takes 16-bit
 ## A pause, or a quieter program?
 
 **Sound is a pause if it's 15 dB under both the average level and the loudest recent word.** A word
-is any 200 ms of sound. It stays recent until the level has spent `pause_ms`, by default 4 s, at
-15 dB or more under the average. That time needn't be in one piece, leaves out silence, and may run
-1% over.
+is any 200 ms of sound, and counts as no louder than its last 20 ms. It stays recent until the level
+has spent `pause_ms`, by default 4 s, at 15 dB or more under the average. That time needn't be in one
+piece, leaves out silence, and may run 1% over. The level is measured over 20 ms, so a pause takes up
+to that long to be recognized.
 
 So about 4 s after a loud song, a quiet guest is judged by their own words. They're brought up about
 as promptly as a steady sound, and their own pauses still hold the gain. One word at the usual level
@@ -27,6 +28,8 @@ The limit is that level is all that the rule has to go on:
 - **Noise that's within 15 dB of every recent word is taken for the program,** and turned up. So two
   pauses count as one long one if the word between them is too soft or too short to stand 15 dB over
   the noise.
+- **A level that sinks slowly takes the average with it,** and is never 15 dB under it. With an
+  `average_ms` under 100, even a sudden pause can be missed that way.
 
 ## Try it
 
@@ -81,28 +84,53 @@ int main(void) {
 
 ## What's proved
 
-Of `push` and `flush`, for all audio, settings and chunk sizes:
+Of `push` and `flush`, for all audio, settings and chunk sizes, over a leveler's whole life:
 
-- No output sample exceeds the ceiling that `leveler_Leveler_ceiling` reports.
-- Both samples of an output frame are its input frame's times the one gain in the record, to the
-  nearest integer.
-- Each frame comes out once, in order, and none is left after a flush.
+- No output sample exceeds the ceiling.
+- Both samples of an output frame are its input frame's times the one total gain in the record, to
+  the nearest integer. That total is the record's slow gain times its fast gain, rounded down.
+- Each frame comes out once, in order. After a flush, as many have come out as went in.
+- On a silent frame, as NOTES.md defines one, the record's slow gain is the same as on the frame
+  before, even if a chunk ended or a flush came between them.
+- The record's slow gain stays within the boost and cut limits. From one frame to the next it keeps
+  to the rise and fall rates, to within 1 part in `leveler_unity`, since the record is rounded.
+- The record's fast gain never falls more steeply than a fade to nothing over the whole lookahead.
+  That doesn't compare the frames on either side of a flush.
 - A call fails only if a buffer is too short for what's ready, and then it changes nothing.
 - A call always ends, and never panics. The compiler also checks that it never allocates or frees.
 
-Of each stage by itself:
+Of a leveler's settings:
 
-- The slow gain doesn't move on a silent frame, as NOTES.md defines one.
-- The fast gain never falls more steeply than a fade to nothing over the whole lookahead.
+- Its ceiling, silence threshold and delay are worked out from the settings that it was made with,
+  and never change. The same goes for its target, limits, rates and times. These proofs take the
+  standard library's `pow` on trust.
+
+Of the slow stage by itself, one frame at a time:
+
+- In a pause, as defined above, neither the gain nor the average moves, and no word is forgotten
+  before the pause time is up. The proof takes the average as the stage has it, and only shows that
+  it's finite and not negative. Working it out is only tested.
+- The gain keeps to its rates exactly, before it's rounded for the record.
+
+## What's checked at run time
+
+- Whenever a leveler is made, that each level, gain and rate comes to a number in its range. No
+  valid settings are known to fail that, and tests try the ends of the ranges and drawn values.
 
 ## What's only tested
 
-- That those last two rules also show in the gain record that C gets.
-- Turning decibels and milliseconds into sample values and frames, including for the ceiling and the
-  silence threshold. The results' ranges are checked whenever a leveler is made.
-- That the slow stage reaches the target, keeps to its rates and limits, and holds in noisy pauses.
-- Telling a pause from a quieter program, and bringing up uneven speech about as promptly as a steady
-  sound. The tests draw stresses, gaps, pauses and pause times at random.
-- That the fast stage leaves quiet audio alone, recovers after a peak, and doesn't distort bass.
+The proofs limit how the gains may move. A leveler whose slow gain stood still, or whose fast gain
+faded out and stayed down, would meet them. So these rest on tests:
+
+- That the slow stage steers to the target at its full rates, that a drop which outlasts the pause
+  time is steered too, and that pauses hold in the record. Each frame's slow gain is compared with a
+  plain model's, on drawn settings and audio.
+- That uneven speech is brought up about as promptly as a steady sound. The tests draw stresses,
+  gaps, pauses and pause times at random.
+- That the fast stage leaves quiet audio alone, stays down after a peak, recovers in the release
+  time, and doesn't distort bass.
+- That each setting has the effect that the header describes, and is refused outside its range.
+- That the output doesn't depend on how the input is cut into chunks.
+- That C sees the same rules kept, on three sets of settings. The proofs are of the Stet source.
 
 All the test audio is synthetic, and the defaults haven't been tuned by ear.
