@@ -227,6 +227,14 @@ test "the fast gain stays down for 25 ms, and then recovers in the release time 
   expect (lost[(25 + release_ms) * 8] / lost[0]).is_near((-1.0).exp(), 0.002)
 }
 
+test "a long release takes its whole time, even after a small peak" {
+  settings = Settings { sample_rate: 48_000, release_ms: 10_000, ceiling_db: -0.1, max_cut_db: 0.0 }
+  silence = List.filled(11 * 48_000, audio.zero_frame)
+  out = level(settings, [Frame { left: 32_767, right: 0 }] + silence)
+  lost = out.gains.map(gain => F64(audio.unity - gain.fast))
+  expect (lost[(25 + 10_000) * 48] / lost[0]).is_near((-1.0).exp(), 0.002)
+}
+
 test "the program is steered to the target that was set" {
   (target_db, size) = each((-30.0, 1036), (-12.0, 8231))
   out = level(Settings { ..usual, target_db }, square(8000, 2067))
