@@ -235,6 +235,21 @@ test "a long release takes its whole time, even after a small peak" {
   expect (lost[(25 + 10_000) * 48] / lost[0]).is_near((-1.0).exp(), 0.002)
 }
 
+test "each frame wins back its share of the fast gain, with any settings" (dials: Dials) {
+  settings = dials.settings()
+  hold = settings.sample_rate * (settings.lookahead_ms + 25) / 1000
+    - settings.sample_rate * settings.lookahead_ms / 1000
+  silence = List.filled(hold + 3000, audio.zero_frame)
+  gains = level(settings, [Frame { left: -32_768, right: 0 }] + silence).gains
+
+  // This is never rounded, so an error that's too small to see in one frame adds up.
+  var lost = F64(audio.unity - gains[0].fast)
+  for gain in gains[hold..] {
+    expect F64(audio.unity - gain.fast).is_near(lost, 1.0)
+    lost -= lost / F64(settings.sample_rate * settings.release_ms / 1000)
+  }
+}
+
 test "the program is steered to the target that was set" {
   (target_db, size) = each((-30.0, 1036), (-12.0, 8231))
   out = level(Settings { ..usual, target_db }, square(8000, 2067))
