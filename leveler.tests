@@ -406,12 +406,16 @@ test "the fast gain stays down after each peak, and recovers unless one is near"
   gains = level(settings, input).gains
   room = List.filled_by(input.size, at => room_for(input[at], gains[at].slow, leveler.ceiling()))
   (hold, delay) = (settings.sample_rate * 25 / 1000, leveler.delay())
+  release_frames = settings.sample_rate * settings.release_ms / 1000
   for at in 1..gains.size {
     expect room[max(at - hold, 0)..=at].all(highest => gains[at].fast <= highest)
 
     // A peak that comes while a higher one is being held can be held for a second turn.
     near = room[max(at - 2 * (hold + 1) - delay, 0)..min(at + delay, room.size)]
-    expect gains[at].fast > gains[at - 1].fast or near.any(highest => highest <= gains[at].fast)
+    is_held = near.any(highest => highest <= gains[at].fast)
+    is_under_a_step = gains[at].fast == gains[at - 1].fast
+      and near.any(highest => highest - gains[at].fast < release_frames)
+    expect gains[at].fast > gains[at - 1].fast or is_held or is_under_a_step
   }
 }
 

@@ -44,7 +44,9 @@ pub type FastStage {
   pub readonly gain: Attenuation = unity,
   slope: Attenuation = 0,
   hold: Hold = Hold {},
-} where release_frames > 0
+  // Recovery that hasn't yet come to a whole step of the gain, which is `release_frames` of these.
+  carry: Size = 0,
+} where carry < release_frames
   claim every waiting in @line.items() { waiting.fits(@ceiling) }
   // The ramp is steep enough to get under each waiting frame in time, and never steeper than a fade
   // to nothing over the whole lookahead.
@@ -57,8 +59,8 @@ pub type FastStage {
   }
   claim @hold_frames >= @line.length()
 
-// The hold is counted from when a peak goes in. In `release_frames`, the gain then recovers about
-// two thirds of what it lost.
+// The hold is counted from when a peak goes in. In `release_frames`, the gain then recovers 63% of
+// what it lost.
 pub fn FastStage.new(
   ceiling: Amplitude,
   lookahead_frames: Size,
@@ -108,9 +110,11 @@ pub fn FastStage.step(edit self, frame: Frame, slow: Gain) -> Leveled {
     @slope = max(@slope, (@gain - allowed).ceil_div(@line.length()))
     @gain = max(@gain - @slope, @hold.lowest)
   } else {
-    // Rounding up lets the gain get all the way back.
+    // In a long release, one frame's share is less than a step, so it can't just be rounded.
+    owed = @hold.lowest - @gain + @carry
     @slope = 0
-    @gain += (@hold.lowest - @gain).ceil_div(@release_frames)
+    @gain += owed / @release_frames
+    @carry = owed % @release_frames
   }
 
   Leveled { frame: leaving.frame.scaled(total, @ceiling), gain }

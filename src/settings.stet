@@ -11,7 +11,7 @@ pub data Settings {
   ceiling_db: F64 = -1.0,
   // How far ahead the fast stage looks, which is also the delay. From 1 to 1,000.
   lookahead_ms: Int = 5,
-  // How long the fast stage takes to recover two thirds of its gain. From 1 to 60,000.
+  // How long the fast stage takes to recover 63% of the gain that it lost. From 1 to 60,000.
   release_ms: Int = 100,
   // The RMS level that the slow stage steers toward. From -90 to 0.
   target_db: F64 = -18.0,
