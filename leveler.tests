@@ -302,6 +302,23 @@ test "a pause holds the gain for the time that was set, and no longer" {
   expect out.slow_db_at(5030 + pause_ms * 101 / 100) > held_db
 }
 
+// The program dies away to the level of the noise that follows it, as a word does in a room.
+fn dying_away(ms: Size, from: i16, to: i16) -> List<Frame> {
+  wave = square(ms, 1)
+  List.filled_by(wave.size, i => {
+    size = F64(from) * (F64(to) / F64(from)).pow(F64(i) / F64(wave.size))
+    sample = wave[i].left * i16(size.round().to_int() else panic("not a number"))
+    Frame { left: sample, right: sample }
+  })
+}
+
+test "a pause holds the gain with a short average" {
+  (average_ms, dying_ms) = each((5, 0), (100, 150), (200, 400))
+  show = square(5000, 4125) + dying_away(dying_ms, 4125, 412) + square(3500, 412)
+  out = level(Settings { ..usual, average_ms }, show)
+  expect out.slow_db_at(8500 + dying_ms) == out.slow_db_at(5020 + dying_ms)
+}
+
 // Checks each frame's slow gain against every earlier one's, so that a small excess adds up. The
 // record is rounded down to a whole number, which is what the 1s allow for.
 fn expect_rates(settings: Settings, gains: [AppliedGain]) {
