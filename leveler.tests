@@ -391,8 +391,7 @@ test "the drawn shows have plenty of each kind of frame for the model to check" 
   }
 }
 
-// An average of under 100 ms can follow the level down into a pause, as README.md says.
-type AverageMs = Int where 100 <= it <= 60_000
+type AverageMs = Int where 1 <= it <= 60_000
 type PauseMs = Int where 21 <= it <= 6000
 
 // The noise is from 16 dB to 60 dB under the program.
@@ -408,6 +407,24 @@ test "noise in a pause is never turned up, once the meter has caught up" (
   noise = i16(scene.program * 10 / scene.noise_divisor)
   out = level(settings, square(1000, i16(scene.program)) + square(pause_ms, noise))
   during = out.gains[1020 * second / 1000..]
+  expect during.all(gain => gain.slow == during[0].slow)
+}
+
+// The last word takes a while to die away, into noise that's from 18 dB to 60 dB under it.
+type Ending {
+  program: Int where 1000 <= it <= 32_767,
+  dying_ms: Int where 0 <= it <= 400,
+  noise_divisor: Int where 8 <= it <= 1000,
+  noise_ms: Int where 21 <= it <= 3600,
+}
+
+test "nor is noise that the last word dies away into" (dials: Dials, ending: Ending) {
+  pause_ms = ending.dying_ms + ending.noise_ms
+  settings = Settings { ..dials.settings(), sample_rate: second, pause_ms }
+  (program, noise) = (i16(ending.program), i16(ending.program / ending.noise_divisor))
+  talk = square(1000, program) + dying_away(ending.dying_ms, program, noise)
+  out = level(settings, talk + square(ending.noise_ms, noise))
+  during = out.gains[talk.size + 20 * second / 1000..]
   expect during.all(gain => gain.slow == during[0].slow)
 }
 
