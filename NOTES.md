@@ -1,11 +1,5 @@
 # Notes
 
-## Open question
-Should `average_ms` under 100 be refused? So short an average follows the level down, so a noisy
-pause may never be 15 dB under it, and is turned up. At 5 ms that happens to noise that's 20 dB under
-the program, and at 30 ms to noise that's 16 dB under. For now it's allowed, and the header warns of
-it.
-
 ## Rules that must always hold
 1. No output sample exceeds the ceiling.
 2. Both channels always get the same gain, and it's the gain in the record.

@@ -14,7 +14,8 @@ sudden peaks, without pumping up the background noise in pauses. It takes 16-bit
 is any 200 ms of sound, and counts as no louder than its last 20 ms. It stays recent until the level
 has spent `pause_ms`, by default 4 s, at 15 dB or more under the average. That time needn't be in one
 piece, leaves out silence, and may run 1% over. The level is measured over 20 ms, so a pause takes up
-to that long to be recognized.
+to that long to be recognized. The average here is the higher of two, one over `average_ms` and one
+over 1.5 s, so a short `average_ms` can't follow the level down into a pause.
 
 So about 4 s after a loud song, a quiet guest is judged by their own words. They're brought up about
 as promptly as a steady sound, and their own pauses still hold the gain. One word at the usual level
@@ -28,8 +29,7 @@ The limit is that level is all that the rule has to go on:
 - **Noise that's within 15 dB of every recent word is taken for the program,** and turned up. So two
   pauses count as one long one if the word between them is too soft or too short to stand 15 dB over
   the noise.
-- **A level that sinks slowly takes the average with it,** and is never 15 dB under it. With an
-  `average_ms` under 100, even a sudden pause can be missed that way.
+- **A level that sinks slowly takes the average with it,** and is never 15 dB under it.
 
 ## Try it
 
@@ -107,9 +107,9 @@ Of a leveler's settings:
 
 Of the slow stage by itself, one frame at a time:
 
-- In a pause, as defined above, neither the gain nor the average moves, and no word is forgotten
-  before the pause time is up. The proof takes the average as the stage has it, and only shows that
-  it's finite and not negative. Working it out is only tested.
+- In a pause, as defined above, neither the gain nor the averages move, and no word is forgotten
+  before the pause time is up. The proof takes the averages as the stage has them, and only shows
+  that they're finite and not negative. Working them out is only tested.
 - The gain keeps to its rates exactly, before it's rounded for the record.
 
 ## What's checked at run time

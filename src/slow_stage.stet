@@ -46,6 +46,10 @@ const pause_share = 0.0316
 // Short enough for one word to fill, and long enough to even out a sharply stressed syllable.
 const word_ms = 200
 
+// The caller's average may be short enough to follow a word down as it dies away, and the pause
+// after it would never be far under that. One of this length isn't, so pauses are judged by both.
+const steady_average_ms = 1500
+
 // Tells a pause from a quieter program. Both are far under the average, but a pause is also far
 // under a recent word. Once the louder words are a pause time old, a quieter program is judged by
 // its own words, so it's steered while its own pauses still hold.
@@ -90,6 +94,7 @@ pub type SlowStage {
   meter: Meter,
   word_meter: Meter,
   power: Average,
+  steady_power: Average,
   pause: PauseDetector,
   gain_in_parts: Int = unity * parts,
 }
@@ -108,6 +113,7 @@ pub spec fn SlowStage.follows(self, settings: Settings) -> Bool {
     and @meter.window.length() == settings.sample_rate * 20 / 1000
     and @word_meter.window.length() == settings.sample_rate * 200 / 1000
     and @power.span == settings.sample_rate * settings.average_ms / 1000
+    and @steady_power.span == settings.sample_rate * 1500 / 1000
     and @pause.loudest_word.span == settings.sample_rate * settings.pause_ms / 1000
 }
 
@@ -135,6 +141,7 @@ pub fn SlowStage.new(settings: Settings) -> SlowStage {
     meter: Meter.new(settings.frames_in(meter_ms)),
     word_meter: Meter.new(settings.frames_in(word_ms)),
     power: Average { span: settings.frames_in(settings.average_ms) },
+    steady_power: Average { span: settings.frames_in(steady_average_ms) },
     pause: PauseDetector { loudest_word: RecentPeak.new(settings.frames_in(settings.pause_ms)) },
   }
 }
@@ -222,14 +229,15 @@ pub fn SlowStage.step(edit self, frame: Frame) -> Gain {
   claim @meter.window.items()
     == (old @meter).window.items()[1..] + [frame.left * frame.left + frame.right * frame.right]
 
-  // Nor does a pause, as README.md defines one, and neither of them counts toward the average.
-  spec average = (old @power).value
-  claim if not @meter.is_over(@silence) { identical(@power, old @power) }
+  // Nor does a pause, as README.md defines one, and neither of them counts toward the averages.
+  spec average = max((old @power).value, (old @steady_power).value)
+  spec averages = old (@power, @steady_power)
+  claim if not @meter.is_over(@silence) { identical((@power, @steady_power), averages) }
   claim every word in (old self).words() {
     if word.age <= @pause.loudest_word.span
         and @is_far_under(word.power)
         and @is_far_under(average) {
-      result == old @gain() and identical(@power, old @power)
+      result == old @gain() and identical((@power, @steady_power), averages)
     }
   }
 
@@ -256,9 +264,11 @@ pub fn SlowStage.step(edit self, frame: Frame) -> Gain {
 
   // Silence and pauses stay out of the average, or the gain would rise once the program was back.
   if not @meter.is_over(@silence) { return @gain() }
-  is_pause = @pause.step(@meter.power(), @word_meter.power(), @power.value)
+  average_power = max(@power.value, @steady_power.value)
+  is_pause = @pause.step(@meter.power(), @word_meter.power(), average_power)
   if is_pause { return @gain() }
   @power.add(@meter.power())
+  @steady_power.add(@meter.power())
 
   // The meter lags, so it's this test that stops the gain on the very first frame of a silence.
   if frame.peak() > @silence { @steer() }

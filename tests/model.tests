@@ -19,6 +19,8 @@ pub type Model {
   words: List<Word> = [],
   drop_frames: Int = 0,
   average: F64 = 0.0,
+  // The same, but over 1.5 s.
+  steady_average: F64 = 0.0,
   averaged_frames: Int = 0,
 }
 
@@ -50,7 +52,7 @@ pub fn Model.hear(edit self, frame: Frame) -> Kind {
   power = min(@power(200), @power(20))
   while @words.last() is some(word) and word.power <= power { _ = @words.pop() }
   @words.push(Word { power, heard_at: @drop_frames })
-  if not @is_far_under(@average) { return :program }
+  if not (@is_far_under(@average) or @is_far_under(@steady_average)) { return :program }
 
   span = @frames(@settings.pause_ms)
   kind: Kind = if @is_far_under_a_word(span) {
@@ -65,16 +67,17 @@ pub fn Model.hear(edit self, frame: Frame) -> Kind {
   kind
 }
 
-// Returns what the average would be if the latest frame counted toward it.
-fn Model.next_average(self) -> F64 {
+// Returns what an average over `ms` would be if the latest frame counted toward it.
+fn Model.next_average(self, average: F64, ms: Int) -> F64 {
   if @averaged_frames == 0 { return @power(20) }
-  weight = min(@averaged_frames + 1, @frames(@settings.average_ms))
-  @average + (min(@power(20), 8.0 * @average) - @average) / F64(weight)
+  weight = min(@averaged_frames + 1, @frames(ms))
+  average + (min(@power(20), 8.0 * average) - average) / F64(weight)
 }
 
-// Counts the latest frame toward the average.
+// Counts the latest frame toward the averages.
 pub fn Model.count_frame(edit self) {
-  @average = @next_average()
+  @average = @next_average(@average, @settings.average_ms)
+  @steady_average = @next_average(@steady_average, 1500)
   @averaged_frames += 1
 }
 
@@ -83,7 +86,8 @@ pub fn Model.steered(self, frame: Frame, before: F64) -> F64 {
   if F64(max(Int(frame.left).abs(), Int(frame.right).abs())) <= @threshold() { return before }
 
   frames_per_second = F64(@settings.sample_rate)
-  wanted = 32_767.0 * factor(@settings.target_db) / @next_average().sqrt()
+  average = @next_average(@average, @settings.average_ms)
+  wanted = 32_767.0 * factor(@settings.target_db) / average.sqrt()
   allowed = unity * wanted.clamp(factor(-@settings.max_cut_db), factor(@settings.max_boost_db))
   allowed.clamp(
     before * factor(-@settings.fall_db_per_second / frames_per_second),
