@@ -112,6 +112,12 @@ Of the slow stage by itself, one frame at a time:
   that they're finite and not negative. Working them out is only tested.
 - The gain keeps to its rates exactly, before it's rounded for the record.
 
+Of the fast stage by itself, one frame at a time:
+
+- Its gain never recovers faster than the release time allows, to within 1 part in `leveler_unity`.
+- The gain that it works out for a peak is the highest that fits under the ceiling. That the ramp
+  stops there is only tested.
+
 ## What's checked at run time
 
 - Whenever a leveler is made, that each level, gain and rate comes to a number in its range. No

@@ -92,8 +92,9 @@ pub fn FastStage.step(edit self, frame: Frame, slow: Gain) -> Leveled {
   claim result.gain.slow == before[0].slow and result.gain.fast == old @gain
   claim result.gain.total == result.gain.slow * result.gain.fast / unity
 
-  // The gain never jumps down.
+  // The gain never jumps down, and never recovers faster than the release time, to within a step.
   claim @may_fall(old @gain, @gain)
+  claim (@gain - old @gain - 1) * @release_frames < unity - old @gain
 
   claim @line.length() == before.size
   claim every i in 0..last { @line.items()[i] == before[i + 1] }
@@ -122,6 +123,7 @@ pub fn FastStage.step(edit self, frame: Frame, slow: Gain) -> Leveled {
 
 fn allowed_gain(frame: Frame, slow: Gain, ceiling: Amplitude) -> Attenuation {
   claim Waiting { frame, slow, allowed: result }.fits(ceiling)
+  claim result == unity or not Waiting { frame, slow, allowed: result + 1 }.fits(ceiling)
 
   boosted_peak = frame.peak() * slow
   if boosted_peak <= ceiling * unity { unity } else { ceiling * unity * unity / boosted_peak }

@@ -23,6 +23,14 @@ test "a higher peak steepens a ramp, and a lower one doesn't flatten it" {
   expect percentages([9, 9, 9, 9, 2000, 1100]) == [100, 87, 75, 62, 50, 50]
 }
 
+type Peak = i16 where it > 1000
+
+test "a peak's ramp owes nothing to one that's long over" (first: Peak, next: Peak) {
+  earlier = [i16(first)] + List.filled(40, i16(9))
+  later = [9, 9, 9, 9, i16(next)]
+  expect percentages(earlier + later)[earlier.size..] == percentages(later)
+}
+
 test "the gain gets all the way back" {
   expect percentages([i16(32_000)] + List.filled(40, i16(9))).last() == 100
 }
