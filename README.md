@@ -96,6 +96,7 @@ Of `push` and `flush`, for all audio, settings and chunk sizes, over a leveler's
   to the rise and fall rates, to within 1 part in `leveler_unity`, since the record is rounded.
 - The record's fast gain never falls more steeply than a fade to nothing over the whole lookahead.
   That doesn't compare the frames on either side of a flush.
+- A call writes nothing in its buffers past the count that it returns.
 - A call fails only if a buffer is too short for what's ready, and then it changes nothing.
 - A call always ends, and never panics. The compiler also checks that it never allocates or frees.
 

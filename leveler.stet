@@ -126,6 +126,10 @@ export fn Leveler.push(
 
   claim if succeeds { result == ready and @held() == stream[ready..] }
   claim if succeeds {
+    output[ready..] == (old output)[ready..] and gains[ready..] == (old gains)[ready..]
+  }
+
+  claim if succeeds {
     every i in 0..ready { output[i].is_within(@ceiling()) }
   }
 
@@ -201,6 +205,10 @@ export fn Leveler.flush(edit self, edit output: [Frame], edit gains: [AppliedGai
   }
 
   claim if succeeds { result == tail.size and @held().size == 0 }
+  claim if succeeds {
+    output[result..] == (old output)[result..] and gains[result..] == (old gains)[result..]
+  }
+
   claim if succeeds {
     every i in 0..tail.size { output[i].is_within(@ceiling()) }
   }
