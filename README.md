@@ -12,24 +12,29 @@ sudden peaks, without pumping up the background noise in pauses. It takes 16-bit
 
 **Sound is a pause if it's 15 dB under both the average level and the loudest recent word.** A word
 is any 200 ms of sound, and counts as no louder than its last 20 ms. It stays recent until the level
-has spent `pause_ms`, by default 4 s, at 15 dB or more under the average. That time needn't be in one
-piece, leaves out silence, and may run 1% over. The level is measured over 20 ms, so a pause takes up
-to that long to be recognized. The average here is the higher of two, one over `average_ms` and one
-over 1.5 s, so a short `average_ms` can't follow the level down into a pause.
+has spent `pause_ms`, by default 4 s, at 15 dB or more under the average. That time needn't be in
+one piece, leaves out silence, and may run 1% over. The level is measured over 20 ms, so a pause
+takes up to that long to be recognized. The average here is the higher of two, one over `average_ms`
+and one over 1.5 s, so a short `average_ms` can't follow the level down into a pause.
 
 So about 4 s after a loud song, a quiet guest is judged by their own words. They're brought up about
 as promptly as a steady sound, and their own pauses still hold the gain. One word at the usual level
-earns a whole new pause.
+earns a whole new pause, as long as the noise is still 15 dB under the average.
 
 The limit is that level is all that the rule has to go on:
 
 - **Speech that's 15 dB under its own loudest word can be taken for a pause.** The gain rises only
   during the rest, so a guest with long gaps or a very wide range comes up more slowly. A short
-  stress counts for less, and one of 50 ms can be 20 dB over the rest without slowing anything.
+  stress counts for less, and one of 50 ms can be 20 dB over the rest without slowing anything. But
+  a guest who follows a song, and has a loud knock in every 4 s, isn't brought up at all.
 - **Noise that's within 15 dB of every recent word is taken for the program,** and turned up. So two
   pauses count as one long one if the word between them is too soft or too short to stand 15 dB over
   the noise.
-- **A level that sinks slowly takes the average with it,** and is never 15 dB under it.
+- **So is noise that's within 15 dB of the average,** however far it is under the words. A pause
+  that outlasts the pause time pulls the average toward its noise, and then one word may not earn
+  another. Uneven noise, such as a rumble, needs about 3 dB more room than steady noise.
+- **A level that sinks slowly takes the average with it,** and is never 15 dB under it. So the gain
+  rises against a song that fades out, and stays up in the pause after it.
 
 ## Try it
 
@@ -40,9 +45,9 @@ cc -O2 hosts/c/sample_show.c -lm -o out/sample_show
 out/sample_show | out/playout 48000 > out/leveled.raw
 ```
 
-That levels a made-up show with a quiet guest, a noisy pause, a knock on the microphone, dead air and
-a loud advertisement, and logs each second's level and gains. `playout` takes any raw 16-bit stereo
-PCM, and gets through an hour at 48 kHz in about 6 seconds.
+That levels a made-up show with a quiet guest, a noisy pause, a knock on the microphone, dead air
+and a loud advertisement, and logs each second's level and gains. `playout` takes any raw 16-bit
+stereo PCM, and gets through an hour at 48 kHz in about 6 seconds.
 
 ## Call it
 
@@ -135,7 +140,8 @@ faded out and stayed down, would meet them. So these rest on tests:
 - That uneven speech is brought up about as promptly as a steady sound. The tests draw stresses,
   gaps, pauses and pause times at random.
 - That the fast stage leaves quiet audio alone, stays down after a peak, recovers in the release
-  time, and doesn't distort bass.
+  time, and doesn't distort bass. Each frame of a recovery is compared with the exact curve, on
+  drawn settings.
 - That each setting has the effect that the header describes, and is refused outside its range.
 - That the output doesn't depend on how the input is cut into chunks.
 - That C sees the same rules kept, on three sets of settings. The proofs are of the Stet source.

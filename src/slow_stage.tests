@@ -103,7 +103,7 @@ test "a sentence that trails off still gets a whole pause" {
   expect stage.hear(-42.0, 4).is_near(before, 0.1)
 }
 
-test "one word after an overlong pause earns a whole new pause" {
+test "one word after a slightly overlong pause earns a whole new pause" {
   var stage = SlowStage.new(usual)
   _ = stage.hear(-24.0, 10)
   _ = stage.hear(-45.0, 5)
