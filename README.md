@@ -120,7 +120,8 @@ Of the slow stage by itself, one frame at a time:
 
 Of the fast stage by itself, one frame at a time:
 
-- Its gain never recovers faster than the release time allows, to within 1 part in `leveler_unity`.
+- Its gain never jumps up: a frame recovers no more than its share of the release, plus 1 part in
+  `leveler_unity`. That those parts don't add up and shorten a long release is only tested.
 - The gain that it works out for a peak is the highest that fits under the ceiling. That the ramp
   stops there is only tested.
 
