@@ -3,6 +3,23 @@ const usual = default_settings(48_000)
 expect usual.problem() is none
 expect default_settings(44_100).frames_in(5) == 220
 
+test "every default is the one that the daemon was promised" {
+  expect usual == Settings {
+    sample_rate: 48_000,
+    ceiling_db: -1.0,
+    lookahead_ms: 5,
+    release_ms: 100,
+    target_db: -18.0,
+    silence_db: -50.0,
+    max_boost_db: 15.0,
+    max_cut_db: 20.0,
+    rise_db_per_second: 3.0,
+    fall_db_per_second: 6.0,
+    average_ms: 1500,
+    pause_ms: 4000,
+  }
+}
+
 test amplitude_of {
   0.0   => 32_767
   -1.0  => 29_203
