@@ -480,3 +480,19 @@ test "a flush keeps the slow gain and the average" (seed: u64, cut: Cut) {
   expect (first.gains + rest.gains).map(gain => gain.slow)
     == level(settings, input).gains.map(gain => gain.slow)
 }
+
+// The number was recorded before there were cues. It covers each sample and gain of 40 shows.
+test "with no cues, the output and the record are exactly what they used to be" {
+  var digest = 0
+  for seed in 0..40 {
+    out = level(drawn.brisk_settings(u64(seed)), drawn.show(u64(seed)))
+    for at, frame in out.frames {
+      gain = out.gains[at]
+      for n in [Int(frame.left), Int(frame.right), Int(gain.slow), Int(gain.fast)] {
+        digest = (digest * 65_599 + n).floor_mod(1_000_000_000_039)
+      }
+    }
+  }
+
+  expect digest == 239_264_875_176
+}
