@@ -15,6 +15,16 @@ const parts = 1 << 30
 // How much of itself the gain may change by in one frame, where `parts` is all of it.
 type Rate = Int where 0 <= it <= parts
 
+type Rates { rise: Rate, fall: Rate }
+
+type GainInParts = Int where 0 <= it <= audio.max_gain * parts
+
+// Returns the gain that's one frame further from `from` toward `to`.
+fn toward(from: GainInParts, to: GainInParts, rates: Rates) -> GainInParts {
+  gain = from / parts
+  from + (to - from).clamp(-gain * rates.fall, gain * rates.rise)
+}
+
 // The mean of all the values so far, until there are `span` of them. After that, old ones fade
 // away. So the start of a stream isn't judged against a made-up past.
 type Average { span: Size, count: Size = 0, value: F64 = 0.0 }
@@ -84,21 +94,56 @@ fn PauseDetector.step(edit self, power: F64, word_power: F64, average_power: F64
   is_pause
 }
 
+// What's been learned about a live program, and the gain that it's been steered to.
+type Source {
+  power: Average,
+  steady_power: Average,
+  pause: PauseDetector,
+  gain_in_parts: GainInParts = unity * parts,
+}
+
+fn Source.new(settings: Settings) -> Source {
+  require settings.problem() is none
+
+  Source {
+    power: Average { span: settings.frames_in(settings.average_ms) },
+    steady_power: Average { span: settings.frames_in(steady_average_ms) },
+    pause: PauseDetector { loudest_word: RecentPeak.new(settings.frames_in(settings.pause_ms)) },
+  }
+}
+
+// Counts a frame that isn't silent, and returns whether it's part of the program and not a pause.
+fn Source.learn(edit self, power: F64, word_power: F64) -> Bool {
+  proved require 0.0 <= power <= max_power, word_power >= 0.0
+
+  if @pause.step(power, word_power, max(@power.value, @steady_power.value)) { return false }
+  @power.add(power)
+  @steady_power.add(power)
+  true
+}
+
+spec fn Source.follows(self, settings: Settings) -> Bool {
+  @power.span == settings.sample_rate * settings.average_ms / 1000
+    and @steady_power.span == settings.sample_rate * 1500 / 1000
+    and @pause.loudest_word.span == settings.sample_rate * settings.pause_ms / 1000
+}
+
+// There's a word for each frame whose last 20 ms weren't silent. Its power is that of the last
+// 200 ms or the last 20, whichever is less. Its age counts such frames that were far under the
+// average, from then on.
+spec fn Source.words(self) -> [Reading] { @pause.loudest_word.readings }
+
 pub type SlowStage {
   target_rms: F64,
   silence: Amplitude,
   min_gain: Gain,
   max_gain: Gain,
-  rise: Rate,
-  fall: Rate,
+  rates: Rates,
   meter: Meter,
   word_meter: Meter,
-  power: Average,
-  steady_power: Average,
-  pause: PauseDetector,
-  gain_in_parts: Int = unity * parts,
+  source: Source,
 }
-  claim @min_gain * parts <= @gain_in_parts <= @max_gain * parts
+  claim @min_gain * parts <= @source.gain_in_parts <= @max_gain * parts
 
 // Says that the stage works by these settings. Its formulas are written out again here on purpose,
 // so that a slip in a conversion doesn't change both.
@@ -108,13 +153,11 @@ pub spec fn SlowStage.follows(self, settings: Settings) -> Bool {
     and identical(@target_rms, 32_767.0 * 10.0.pow(settings.target_db / 20.0))
     and is_gain_of(@min_gain, -settings.max_cut_db)
     and is_gain_of(@max_gain, settings.max_boost_db)
-    and is_rate_of(@rise, settings.rise_db_per_second / frames_per_second)
-    and is_rate_of(@fall, -settings.fall_db_per_second / frames_per_second)
+    and is_rate_of(@rates.rise, settings.rise_db_per_second / frames_per_second)
+    and is_rate_of(@rates.fall, -settings.fall_db_per_second / frames_per_second)
     and @meter.window.length() == settings.sample_rate * 20 / 1000
     and @word_meter.window.length() == settings.sample_rate * 200 / 1000
-    and @power.span == settings.sample_rate * settings.average_ms / 1000
-    and @steady_power.span == settings.sample_rate * 1500 / 1000
-    and @pause.loudest_word.span == settings.sample_rate * settings.pause_ms / 1000
+    and @source.follows(settings)
 }
 
 spec fn is_gain_of(gain: Gain, db: F64) -> Bool {
@@ -136,13 +179,13 @@ pub fn SlowStage.new(settings: Settings) -> SlowStage {
     silence: amplitude_of(settings.silence_db),
     min_gain: gain_of(-settings.max_cut_db, 0, unity),
     max_gain: gain_of(settings.max_boost_db, unity, audio.max_gain),
-    rise: rate_of(settings.rise_db_per_second, settings.sample_rate),
-    fall: rate_of(-settings.fall_db_per_second, settings.sample_rate),
+    rates: Rates {
+      rise: rate_of(settings.rise_db_per_second, settings.sample_rate),
+      fall: rate_of(-settings.fall_db_per_second, settings.sample_rate),
+    },
     meter: Meter.new(settings.frames_in(meter_ms)),
     word_meter: Meter.new(settings.frames_in(word_ms)),
-    power: Average { span: settings.frames_in(settings.average_ms) },
-    steady_power: Average { span: settings.frames_in(steady_average_ms) },
-    pause: PauseDetector { loudest_word: RecentPeak.new(settings.frames_in(settings.pause_ms)) },
+    source: Source.new(settings),
   }
 }
 
@@ -162,14 +205,14 @@ fn rate_of(db_per_second: F64, sample_rate: Int) -> Rate {
   (F64(parts) * change).floor().to_int(1, parts) else panic("a rate is out of range")
 }
 
-pub fn SlowStage.gain(self) -> Gain { @gain_in_parts / parts }
+pub fn SlowStage.gain(self) -> Gain { @source.gain_in_parts / parts }
 
 // Says that one frame's gain may follow another's. It's within the limits, and has moved no faster
 // than the rates, apart from less than 1 that comes of rounding each gain down.
 pub spec fn SlowStage.may_move(self, from: Int, to: Int) -> Bool {
   @min_gain <= to <= @max_gain
-    and (to - from - 1) * parts < from * @rise
-    and (from - to - 1) * parts < from * @fall
+    and (to - from - 1) * parts < from * @rates.rise
+    and (from - to - 1) * parts < from * @rates.fall
 }
 
 // Every frame that a stage has heard, and the gain that it gave each. Only proofs keep one.
@@ -211,11 +254,6 @@ pub spec fn SlowStage.has_lived(self, past: History) -> Bool {
     }
 }
 
-// There's a word for each frame whose last 20 ms weren't silent. Its power is that of the last
-// 200 ms or the last 20, whichever is less. Its age counts such frames that were far under the
-// average, from then on.
-spec fn SlowStage.words(self) -> [Reading] { @pause.loudest_word.readings }
-
 // Says that the level of the last 20 ms is 15 dB or more under this power.
 spec fn SlowStage.is_far_under(self, power: F64) -> Bool { @meter.power() <= power * 0.0316 }
 
@@ -230,14 +268,14 @@ pub fn SlowStage.step(edit self, frame: Frame) -> Gain {
     == (old @meter).window.items()[1..] + [frame.left * frame.left + frame.right * frame.right]
 
   // Nor does a pause, as README.md defines one, and neither of them counts toward the averages.
-  spec average = max((old @power).value, (old @steady_power).value)
-  spec averages = old (@power, @steady_power)
-  claim if not @meter.is_over(@silence) { identical((@power, @steady_power), averages) }
-  claim every word in (old self).words() {
-    if word.age <= @pause.loudest_word.span
+  spec was = old @source
+  spec average = max(was.power.value, was.steady_power.value)
+  claim if not @meter.is_over(@silence) { identical(@source, was) }
+  claim every word in was.words() {
+    if word.age <= was.pause.loudest_word.span
         and @is_far_under(word.power)
         and @is_far_under(average) {
-      result == old @gain() and identical((@power, @steady_power), averages)
+      identical(@source, Source { ..was, pause: @source.pause })
     }
   }
 
@@ -246,13 +284,13 @@ pub fn SlowStage.step(edit self, frame: Frame) -> Gain {
     == (old @word_meter).window.items()[1..] + [frame.left * frame.left + frame.right * frame.right]
   claim if @meter.is_over(@silence) {
     word = Reading { power: min(@word_meter.power(), @meter.power()), age: 0, slots_ago: 0 }
-    have_aged((old self).words() + [word], @words(), if @is_far_under(average) { 1 } else { 0 })
-  } else {
-    identical(@words(), (old self).words())
+    have_aged(was.words() + [word], @source.words(), if @is_far_under(average) { 1 } else { 0 })
   }
 
   // It keeps to its rates, down to the fractions that the result leaves out.
-  claim -(old @gain()) * @fall <= @gain_in_parts - old @gain_in_parts <= (old @gain()) * @rise
+  claim -(old @gain()) * @rates.fall
+    <= @source.gain_in_parts - was.gain_in_parts
+    <= (old @gain()) * @rates.rise
   claim @may_move(old @gain(), result)
 
   claim every past: History {
@@ -264,11 +302,7 @@ pub fn SlowStage.step(edit self, frame: Frame) -> Gain {
 
   // Silence and pauses stay out of the average, or the gain would rise once the program was back.
   if not @meter.is_over(@silence) { return @gain() }
-  average_power = max(@power.value, @steady_power.value)
-  is_pause = @pause.step(@meter.power(), @word_meter.power(), average_power)
-  if is_pause { return @gain() }
-  @power.add(@meter.power())
-  @steady_power.add(@meter.power())
+  if not @source.learn(@meter.power(), @word_meter.power()) { return @gain() }
 
   // The meter lags, so it's this test that stops the gain on the very first frame of a silence.
   if frame.peak() > @silence { @steer() }
@@ -276,6 +310,7 @@ pub fn SlowStage.step(edit self, frame: Frame) -> Gain {
 }
 
 fn SlowStage.steer(edit self) {
-  wanted = (F64(unity) * @target_rms / @power.value.sqrt()).to_int_clamped(@min_gain, @max_gain)
-  @gain_in_parts += (wanted * parts - @gain_in_parts).clamp(-@gain() * @fall, @gain() * @rise)
+  rms = @source.power.value.sqrt()
+  wanted = (F64(unity) * @target_rms / rms).to_int_clamped(@min_gain, @max_gain)
+  @source.gain_in_parts = toward(@source.gain_in_parts, wanted * parts, @rates)
 }
