@@ -5,11 +5,14 @@ must only panic explicitly
 
 import ./src/audio { Amplitude, Frame }
 import ./src/fast_stage { AppliedGain, FastStage }
-import ./src/settings { BadSetting, Settings, amplitude_of, is_amplitude_of }
-import ./src/slow_stage { History, SlowStage }
+import ./src/settings { BadSetting, Settings, amplitude_of, is_amplitude_of, lowest_db }
+import ./src/slow_stage { History, SlowStage, may_move_in_silence }
 
 // `output` or `gains` is too short. Nothing has changed, so call again with room for `needed`.
 pub data NoRoom { needed: Size }
+
+// Names the part of a cue that's out of range. Nothing has changed.
+pub type BadCue = level_db
 
 // Where each stream starts in a leveler's record. A flush ends one stream and starts the next.
 spec data Streams { starts: List<Int> }
@@ -23,7 +26,7 @@ pub type Leveler {
   // The rest is only for proofs, and a build leaves it out.
   settings: ProofOnly<Settings>,
   // Every frame that has gone in, and its slow gain.
-  past: ProofOnly<History> = proof_only(History { frames: [], gains: [] }),
+  past: ProofOnly<History> = proof_only(History { frames: [], gains: [], changeovers: [] }),
   // Every gain that has been written for the caller.
   record: ProofOnly<List<AppliedGain>> = proof_only([]),
   streams: ProofOnly<Streams> = proof_only(Streams { starts: [0] }),
@@ -60,16 +63,22 @@ spec fn Leveler.slow_before(self, at: Int) -> Int {
   if 0 < at <= @record.size { @record[at - 1].slow } else { audio.unity }
 }
 
-// In all of the record so far, no silent frame has a different slow gain from the frame before it.
+// In all of the record so far, no silent frame has a higher slow gain than the frame before it, or
+// a lower one unless it's part of a changeover.
 spec fn Leveler.holds_in_silence(self) -> Bool {
   every at, gain in @record {
-    if @slow.ends_in_silence(@past.frames[..at + 1]) { gain.slow == @slow_before(at) }
+    if @slow.ends_in_silence(@past.frames[..at + 1]) {
+      may_move_in_silence(@slow_before(at), gain.slow, @past.changeovers[at])
+    }
   }
 }
 
-// In all of the record so far, the slow gain is within its limits, and no faster than its rates.
+// In all of the record so far, the slow gain is within its limits, and no faster than the rates
+// that were in force.
 spec fn Leveler.keeps_to_rates(self) -> Bool {
-  every at, gain in @record { @slow.may_move(@slow_before(at), gain.slow) }
+  every at, gain in @record {
+    @slow.may_move(@slow_before(at), gain.slow, @past.changeovers[at])
+  }
 }
 
 // In all of the record so far, the fast gain never jumps down in the course of a stream.
@@ -107,6 +116,14 @@ export fn Leveler.ceiling(self) -> Amplitude { @fast.ceiling }
 
 // Returns how many frames the output lags by, which is also the most that a flush writes.
 export fn Leveler.delay(self) -> Size { @fast.line.length() }
+
+// Cues an item whose RMS level is known, from -90 to 0 dBFS. From the next frame that's pushed, the
+// slow gain changes over to the target minus that level, within its limits, and stays there.
+export fn Leveler.cue_measured(edit self, level_db: F64) fails BadCue {
+  // The range isn't in the type, since a bad tag on a recording would then abort the daemon.
+  if not lowest_db <= level_db <= 0.0 { fail :level_db }
+  @slow.cue_measured(level_db)
+}
 
 // Takes all of `input`, writes the frames that are ready and a gain for each, and returns how many.
 // That's as many as went in, once the delay has filled. The three buffers must not overlap.
@@ -180,8 +197,9 @@ export fn Leveler.push(
       (old @fast).gain == if at == 0 { @fast.gain } else { gains[0].fast }
     }
 
+    spec before = @slow
     slow = @slow.step(frame)
-    spec past = past.followed_by(frame, slow)
+    spec past = past.followed_by(frame, slow, @slow.has_changed_over(before))
     leveled = @fast.step(frame, slow)
     if at >= padding {
       (output[at - padding], gains[at - padding]) = (leveled.frame, leveled.gain)

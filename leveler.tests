@@ -2,6 +2,7 @@ import math { tau }
 import ./src/settings { default_settings }
 import ./tests/drawn { Dials }
 import ./tests/model { Kind, Model }
+import ./tests/shows { decibels, second, square }
 
 // All that has come out of a leveler.
 data Recording { frames: List<Frame> = [], gains: List<AppliedGain> = [] }
@@ -83,6 +84,7 @@ test "the ends of the settings' ranges work together" {
     max_cut_db: limit_db,
     rise_db_per_second: speed,
     fall_db_per_second: speed,
+    changeover_db_per_second: speed,
     release_ms: ms,
     average_ms: ms,
     pause_ms: ms,
@@ -114,16 +116,6 @@ test "a bass note that's over the ceiling gets a steady gain, and so isn't disto
   expect out.gains[1000..7000].all(
     gain => (F64(gain.total) / F64(audio.unity)).is_near(0.4467, 0.0002)
   )
-}
-
-// The shows below are 200 Hz square waves, with this many frames in a second.
-const second = 8000
-
-fn square(ms: Size, size: i16) -> List<Frame> {
-  List.filled_by(ms * second / 1000, i => {
-    sample = if i % 40 < 20 { size } else { -size }
-    Frame { left: sample, right: sample }
-  })
 }
 
 fn looped(phrase: [Frame], seconds: Size) -> List<Frame> {
@@ -196,8 +188,6 @@ test "silence stops a guest's rise, which goes on afterward" {
 
 // Each test below changes one setting, to a value on either side of its default.
 const usual = default_settings(second)
-
-fn decibels(gain: u32) -> F64 { 20.0 * (F64(gain) / F64(audio.unity)).log10() }
 
 fn Recording.slow_db_at(self, ms: Size) -> F64 { decibels(@gains[ms * second / 1000 - 1].slow) }
 

@@ -31,6 +31,8 @@ pub data Settings {
   // to be silence, and the slow gain holds. A word stays recent for this much of a drop, so a
   // longer drop is taken for a quieter program, even if it's uneven. From 0 to 60,000.
   pause_ms: Int = 4000,
+  // How fast the slow gain changes over after a cue, either up or down. From 0.1 to 1,000.
+  changeover_db_per_second: F64 = 500.0,
 }
 
 // Names the setting that's out of range.
@@ -47,6 +49,7 @@ pub type BadSetting =
   | fall_db_per_second
   | average_ms
   | pause_ms
+  | changeover_db_per_second
 
 // Returns settings that suit speech and music on the radio.
 export fn default_settings(sample_rate: Int) -> Settings { Settings { sample_rate } }
@@ -58,7 +61,7 @@ const max_ms = 60_000
 const max_gain_db = 42.0
 
 // A 16-bit sample can't be quieter than this without being zero.
-const lowest_db = -90.0
+pub const lowest_db = -90.0
 
 // The ranges aren't in the fields' types, since a typo in the daemon's configuration would then
 // abort it. Each test is written so that a NaN fails it.
@@ -75,6 +78,7 @@ pub fn Settings.problem(self) -> BadSetting? {
   if not 0.1 <= @fall_db_per_second <= 1000.0 { return :fall_db_per_second }
   if not 1 <= @average_ms <= max_ms { return :average_ms }
   if not 0 <= @pause_ms <= max_ms { return :pause_ms }
+  if not 0.1 <= @changeover_db_per_second <= 1000.0 { return :changeover_db_per_second }
   none
 }
 

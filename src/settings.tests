@@ -17,6 +17,7 @@ test "every default is the one that the daemon was promised" {
     fall_db_per_second: 6.0,
     average_ms: 1500,
     pause_ms: 4000,
+    changeover_db_per_second: 500.0,
   }
 }
 
@@ -65,6 +66,7 @@ test "a setting of the slow stage's that's out of range is named" {
   for db in [0.09, 1000.1, F64.nan()] {
     expect Settings { ..usual, rise_db_per_second: db }.problem() == :rise_db_per_second
     expect Settings { ..usual, fall_db_per_second: db }.problem() == :fall_db_per_second
+    expect Settings { ..usual, changeover_db_per_second: db }.problem() == :changeover_db_per_second
   }
 
   for ms in [0, 60_001] {

@@ -1,4 +1,4 @@
-// The slow stage, which steers the program's average level toward the target.
+// The slow stage, which steers the program's average level toward the target, or follows a cue.
 
 import ./audio { Amplitude, Frame, Gain, full_scale, unity }
 import ./meter { Meter, max_power }
@@ -18,6 +18,11 @@ type Rate = Int where 0 <= it <= parts
 type Rates { rise: Rate, fall: Rate }
 
 type GainInParts = Int where 0 <= it <= audio.max_gain * parts
+
+// Says that one frame's move from one gain to another is no faster than these rates.
+spec fn Rates.allow(self, from: GainInParts, to: GainInParts) -> Bool {
+  -(from / parts) * @fall <= to - from <= (from / parts) * @rise
+}
 
 // Returns the gain that's one frame further from `from` toward `to`.
 fn toward(from: GainInParts, to: GainInParts, rates: Rates) -> GainInParts {
@@ -133,16 +138,26 @@ spec fn Source.follows(self, settings: Settings) -> Bool {
 // average, from then on.
 spec fn Source.words(self) -> [Reading] { @pause.loudest_word.readings }
 
+// The gain either follows a live source, or makes for a value that a cue has fixed.
+type Mode = live | fixed(GainInParts)
+
 pub type SlowStage {
+  target_db: F64,
   target_rms: F64,
   silence: Amplitude,
   min_gain: Gain,
   max_gain: Gain,
   rates: Rates,
+  changeover_rates: Rates,
   meter: Meter,
   word_meter: Meter,
   source: Source,
+  mode: Mode = :live,
+  // The gain of the last frame. A changeover is under way whenever it isn't the goal.
+  gain_in_parts: GainInParts = unity * parts,
 }
+  claim @min_gain * parts <= @gain_in_parts <= @max_gain * parts
+  claim @min_gain * parts <= @goal() <= @max_gain * parts
   claim @min_gain * parts <= @source.gain_in_parts <= @max_gain * parts
 
 // Says that the stage works by these settings. Its formulas are written out again here on purpose,
@@ -150,11 +165,14 @@ pub type SlowStage {
 pub spec fn SlowStage.follows(self, settings: Settings) -> Bool {
   frames_per_second = F64(settings.sample_rate)
   is_amplitude_of(@silence, settings.silence_db)
+    and identical(@target_db, settings.target_db)
     and identical(@target_rms, 32_767.0 * 10.0.pow(settings.target_db / 20.0))
     and is_gain_of(@min_gain, -settings.max_cut_db)
     and is_gain_of(@max_gain, settings.max_boost_db)
     and is_rate_of(@rates.rise, settings.rise_db_per_second / frames_per_second)
     and is_rate_of(@rates.fall, -settings.fall_db_per_second / frames_per_second)
+    and is_rate_of(@changeover_rates.rise, settings.changeover_db_per_second / frames_per_second)
+    and is_rate_of(@changeover_rates.fall, -settings.changeover_db_per_second / frames_per_second)
     and @meter.window.length() == settings.sample_rate * 20 / 1000
     and @word_meter.window.length() == settings.sample_rate * 200 / 1000
     and @source.follows(settings)
@@ -172,9 +190,10 @@ pub fn SlowStage.new(settings: Settings) -> SlowStage {
   require settings.problem() is none
 
   claim result.follows(settings)
-  claim result.has_lived(History { frames: [], gains: [] })
+  claim result.has_lived(History { frames: [], gains: [], changeovers: [] })
 
   SlowStage {
+    target_db: settings.target_db,
     target_rms: F64(full_scale) * factor_of(settings.target_db),
     silence: amplitude_of(settings.silence_db),
     min_gain: gain_of(-settings.max_cut_db, 0, unity),
@@ -182,6 +201,10 @@ pub fn SlowStage.new(settings: Settings) -> SlowStage {
     rates: Rates {
       rise: rate_of(settings.rise_db_per_second, settings.sample_rate),
       fall: rate_of(-settings.fall_db_per_second, settings.sample_rate),
+    },
+    changeover_rates: Rates {
+      rise: rate_of(settings.changeover_db_per_second, settings.sample_rate),
+      fall: rate_of(-settings.changeover_db_per_second, settings.sample_rate),
     },
     meter: Meter.new(settings.frames_in(meter_ms)),
     word_meter: Meter.new(settings.frames_in(word_ms)),
@@ -205,21 +228,52 @@ fn rate_of(db_per_second: F64, sample_rate: Int) -> Rate {
   (F64(parts) * change).floor().to_int(1, parts) else panic("a rate is out of range")
 }
 
-pub fn SlowStage.gain(self) -> Gain { @source.gain_in_parts / parts }
+pub fn SlowStage.gain(self) -> Gain { @gain_in_parts / parts }
 
-// Says that one frame's gain may follow another's. It's within the limits, and has moved no faster
-// than the rates, apart from less than 1 that comes of rounding each gain down.
-pub spec fn SlowStage.may_move(self, from: Int, to: Int) -> Bool {
-  @min_gain <= to <= @max_gain
-    and (to - from - 1) * parts < from * @rates.rise
-    and (from - to - 1) * parts < from * @rates.fall
+// Returns the gain of the item or the source that's on the air.
+fn SlowStage.goal(self) -> GainInParts {
+  match @mode {
+    :live => @source.gain_in_parts
+    :fixed(gain_in_parts) => gain_in_parts
+  }
 }
 
-// Every frame that a stage has heard, and the gain that it gave each. Only proofs keep one.
-pub spec data History { frames: List<Frame>, gains: List<Int> }
+pub fn SlowStage.cue_measured(edit self, level_db: F64) {
+  wanted = (F64(unity) * factor_of(@target_db - level_db)).round()
+  @mode = :fixed(wanted.to_int_clamped(@min_gain, @max_gain) * parts)
+}
 
-pub spec fn History.followed_by(self, frame: Frame, gain: Int) -> History {
-  History { frames: @frames + [frame], gains: @gains + [gain] }
+// Says that the frame which has brought the stage here from `before` was part of a changeover: the
+// gain wasn't at its goal, and the goal didn't come to meet it.
+pub spec fn SlowStage.has_changed_over(self, before: SlowStage) -> Bool {
+  before.gain_in_parts < min(before.goal(), @goal())
+    or before.gain_in_parts > max(before.goal(), @goal())
+}
+
+// Says that one frame's gain may follow another's. It's within the limits, and has moved no faster
+// than the rates in force, apart from less than 1 that comes of rounding each gain down.
+pub spec fn SlowStage.may_move(self, from: Int, to: Int, is_changeover: Bool) -> Bool {
+  rates = if is_changeover { @changeover_rates } else { @rates }
+  @min_gain <= to <= @max_gain
+    and (to - from - 1) * parts < from * rates.rise
+    and (from - to - 1) * parts < from * rates.fall
+}
+
+// Says that a silent frame's gain may follow another's. It can only fall, and only in a changeover.
+pub spec fn may_move_in_silence(from: Int, to: Int, is_changeover: Bool) -> Bool {
+  if is_changeover { to <= from } else { to == from }
+}
+
+// Every frame that a stage has heard, the gain that it gave each, and whether each was part of a
+// changeover. Only proofs keep one.
+pub spec data History { frames: List<Frame>, gains: List<Int>, changeovers: List<Bool> }
+
+pub spec fn History.followed_by(self, frame: Frame, gain: Int, is_changeover: Bool) -> History {
+  History {
+    frames: @frames + [frame],
+    gains: @gains + [gain],
+    changeovers: @changeovers + [is_changeover],
+  }
 }
 
 // The gain starts at 0 dB.
@@ -246,11 +300,14 @@ pub spec fn SlowStage.ends_in_silence(self, frames: [Frame]) -> Bool {
 // Says that the stage is up to date with this history, and has kept its rules all through it.
 pub spec fn SlowStage.has_lived(self, past: History) -> Bool {
   past.frames.size == past.gains.size
+    and past.changeovers.size == past.gains.size
     and @meter.window.items() == last_energies(past.frames, @meter.window.length())
     and @gain() == past.gain_before(past.gains.size)
     and every at, gain in past.gains {
-      @may_move(past.gain_before(at), gain)
-        and if @ends_in_silence(past.frames[..at + 1]) { gain == past.gain_before(at) }
+      @may_move(past.gain_before(at), gain, past.changeovers[at])
+        and if @ends_in_silence(past.frames[..at + 1]) {
+          may_move_in_silence(past.gain_before(at), gain, past.changeovers[at])
+        }
     }
 }
 
@@ -262,12 +319,15 @@ pub fn SlowStage.step(edit self, frame: Frame) -> Gain {
   claim result == @gain() and @min_gain <= result <= @max_gain
   claim (@silence, @min_gain, @max_gain) == old (@silence, @min_gain, @max_gain)
 
-  // Silence never moves the gain, and the meter that detects it has heard every frame.
-  claim if frame.is_within(@silence) or not @meter.is_over(@silence) { result == old @gain() }
+  // Silence never raises the gain, and the meter that detects it has heard every frame.
+  claim if frame.is_within(@silence) or not @meter.is_over(@silence) {
+    may_move_in_silence(old @gain(), result, @has_changed_over(old self))
+  }
+
   claim @meter.window.items()
     == (old @meter).window.items()[1..] + [frame.left * frame.left + frame.right * frame.right]
 
-  // Nor does a pause, as README.md defines one, and neither of them counts toward the averages.
+  // Neither silence nor a pause, as README.md defines one, moves a source's gain or its averages.
   spec was = old @source
   spec average = max(was.power.value, was.steady_power.value)
   claim if not @meter.is_over(@silence) { identical(@source, was) }
@@ -282,30 +342,48 @@ pub fn SlowStage.step(edit self, frame: Frame) -> Gain {
   // No word is missed, and words age only during a drop.
   claim @word_meter.window.items()
     == (old @word_meter).window.items()[1..] + [frame.left * frame.left + frame.right * frame.right]
-  claim if @meter.is_over(@silence) {
+  claim if @mode is :live and @meter.is_over(@silence) {
     word = Reading { power: min(@word_meter.power(), @meter.power()), age: 0, slots_ago: 0 }
     have_aged(was.words() + [word], @source.words(), if @is_far_under(average) { 1 } else { 0 })
   }
 
   // It keeps to its rates, down to the fractions that the result leaves out.
-  claim -(old @gain()) * @rates.fall
-    <= @source.gain_in_parts - was.gain_in_parts
-    <= (old @gain()) * @rates.rise
-  claim @may_move(old @gain(), result)
+  claim @rates.allow(was.gain_in_parts, @source.gain_in_parts)
+  claim if @has_changed_over(old self) {
+    @changeover_rates.allow(old @gain_in_parts, @gain_in_parts)
+  } else {
+    @gain_in_parts == @goal()
+  }
+
+  claim @may_move(old @gain(), result, @has_changed_over(old self))
 
   claim every past: History {
-    if (old self).has_lived(past) { @has_lived(past.followed_by(frame, result)) }
+    if (old self).has_lived(past) {
+      @has_lived(past.followed_by(frame, result, @has_changed_over(old self)))
+    }
   }
 
   @meter.add(frame)
   @word_meter.add(frame)
 
-  // Silence and pauses stay out of the average, or the gain would rise once the program was back.
-  if not @meter.is_over(@silence) { return @gain() }
-  if not @source.learn(@meter.power(), @word_meter.power()) { return @gain() }
+  // The meter lags, so it's the peak that stops the gain on the very first frame of a silence.
+  is_silent = frame.peak() <= @silence or not @meter.is_over(@silence)
+  last_goal = @goal()
 
-  // The meter lags, so it's this test that stops the gain on the very first frame of a silence.
-  if frame.peak() > @silence { @steer() }
+  // Silence and pauses stay out of the average, or the gain would rise once the program was back.
+  if @mode is :live and @meter.is_over(@silence) {
+    is_program = @source.learn(@meter.power(), @word_meter.power())
+    if is_program and not is_silent { @steer() }
+  }
+
+  // A source can be steered right past a slow changeover in one frame, and that meets it too.
+  goal = @goal()
+  if min(last_goal, goal) <= @gain_in_parts <= max(last_goal, goal) {
+    @gain_in_parts = goal
+  } else if goal < @gain_in_parts or not is_silent {
+    @gain_in_parts = toward(@gain_in_parts, goal, @changeover_rates)
+  }
+
   @gain()
 }
 

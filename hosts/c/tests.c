@@ -124,13 +124,15 @@ static void test_streams_with_various_settings(void) {
   leveler_Settings brisk = {
       .sample_rate = 8000, .ceiling_db = -12, .lookahead_ms = 2, .release_ms = 10,
       .target_db = -14, .silence_db = -70, .max_boost_db = 42, .max_cut_db = 42,
-      .rise_db_per_second = 20, .fall_db_per_second = 40, .average_ms = 100, .pause_ms = 0};
+      .rise_db_per_second = 20, .fall_db_per_second = 40, .average_ms = 100, .pause_ms = 0,
+      .changeover_db_per_second = 1000};
   test_a_stream_in_uneven_chunks(brisk, (Expected){16, 8230, 10});
 
   leveler_Settings gentle = {
       .sample_rate = 44100, .ceiling_db = -6, .lookahead_ms = 50, .release_ms = 2000,
       .target_db = -12, .silence_db = -40, .max_boost_db = 6, .max_cut_db = 3,
-      .rise_db_per_second = 1, .fall_db_per_second = 0.5, .average_ms = 400, .pause_ms = 200};
+      .rise_db_per_second = 1, .fall_db_per_second = 0.5, .average_ms = 400, .pause_ms = 200,
+      .changeover_db_per_second = 10};
   test_a_stream_in_uneven_chunks(gentle, (Expected){2205, 16422, 327});
 }
 

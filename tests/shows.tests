@@ -1,0 +1,42 @@
+// Made-up shows, and a way to play one with its cues.
+
+import ../leveler { Leveler }
+import ../src/audio { Frame, unity }
+import ../src/fast_stage { AppliedGain }
+import ../src/settings { Settings }
+
+// Sounds are 200 Hz square waves, with this many frames in a second.
+pub const second = 8000
+
+pub fn square(ms: Size, size: i16) -> List<Frame> {
+  List.filled_by(ms * second / 1000, i => {
+    sample = if i % 40 < 20 { size } else { -size }
+    Frame { left: sample, right: sample }
+  })
+}
+
+pub fn decibels(gain: u32) -> F64 { 20.0 * (F64(gain) / F64(unity)).log10() }
+
+// One call that the daemon makes.
+pub type Call = push(List<Frame>) | flush | measured(F64)
+
+// All that came out, and the position of each cue that was refused.
+pub data Broadcast { frames: List<Frame>, gains: List<AppliedGain>, refused: List<Int> }
+
+// Makes each call on a new leveler, and then flushes.
+pub fn broadcast(settings: Settings, calls: [Call]) -> Broadcast {
+  size = calls.sum(call => if call is :push(input) { input.size } else { 0 })
+  var frames = List.filled(size, audio.zero_frame)
+  var gains = List.filled(size, AppliedGain { slow: 0, fast: 0, total: 0 })
+  var station = Leveler.new(settings), count = 0, refused = List<Int>()
+  for at, call in calls {
+    match call {
+      :push(input) => count += station.push(input, edit frames[count..], edit gains[count..])
+      :flush => count += station.flush(edit frames[count..], edit gains[count..])
+      :measured(level_db) => station.cue_measured(level_db) catch :level_db { refused.push(at) }
+    }
+  }
+
+  expect count + station.flush(edit frames[count..], edit gains[count..]) == size
+  Broadcast { frames, gains, refused }
+}
