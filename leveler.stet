@@ -6,13 +6,13 @@ must only panic explicitly
 import ./src/audio { Amplitude, Frame }
 import ./src/fast_stage { AppliedGain, FastStage }
 import ./src/settings { BadSetting, Settings, amplitude_of, is_amplitude_of, lowest_db }
-import ./src/slow_stage { History, SlowStage, may_move_in_silence }
+import ./src/slow_stage { History, SlowStage, SourceNumber, may_move_in_silence }
 
 // `output` or `gains` is too short. Nothing has changed, so call again with room for `needed`.
 pub data NoRoom { needed: Size }
 
 // Names the part of a cue that's out of range. Nothing has changed.
-pub type BadCue = level_db
+pub type BadCue = level_db | source
 
 // Where each stream starts in a leveler's record. A flush ends one stream and starts the next.
 spec data Streams { starts: List<Int> }
@@ -123,6 +123,14 @@ export fn Leveler.cue_measured(edit self, level_db: F64) fails BadCue {
   // The range isn't in the type, since a bad tag on a recording would then abort the daemon.
   if not lowest_db <= level_db <= 0.0 { fail :level_db }
   @slow.cue_measured(level_db)
+}
+
+// Puts a live source on the air, by its number from 0 to 15. From the next frame that's pushed, the
+// slow gain changes over to that source's, and after 200 ms the source is steered from where it
+// left off. A fresh one starts again from 0 dB. Otherwise, if it's already live, nothing changes.
+export fn Leveler.cue_live(edit self, source: Int, is_fresh: Bool) fails BadCue {
+  number = SourceNumber.of(source) else fail :source
+  @slow.cue_live(number, is_fresh)
 }
 
 // Takes all of `input`, writes the frames that are ready and a gain for each, and returns how many.

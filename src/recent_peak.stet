@@ -65,6 +65,14 @@ pub fn RecentPeak.new(span: Size) -> RecentPeak {
   }
 }
 
+// Makes it as it was when it was new, without allocating.
+pub fn RecentPeak.clear(edit self) {
+  claim @span == old @span and @readings.size == 0
+
+  @slots.fill(0.0)
+  (@newest, @ticks_in_newest, @power, @readings) = (0, 0, 0.0, proof_only([]))
+}
+
 pub fn RecentPeak.add(edit self, power: F64) {
   proved require power >= 0.0
 

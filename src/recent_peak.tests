@@ -15,6 +15,18 @@ test "the peak covers the whole span, and at most 1% more" (span: Span, sounds: 
   }
 }
 
+test "clearing it makes it as good as new" (span: Span, sounds: List<Sound>) {
+  var peak = RecentPeak.new(span)
+  for sound in sounds {
+    peak.add(F64(sound.power))
+    for _ in 0..sound.ticks_after { peak.tick() }
+  }
+
+  peak.clear()
+  expect peak.power == 0.0 and peak.slots == RecentPeak.new(span).slots
+  expect peak.newest == 0 and peak.ticks_in_newest == 0
+}
+
 fn peak_since(heard: [(Int, F64)], start: Int) -> F64 {
   var peak = 0.0
   for (at, power) in heard {

@@ -99,6 +99,10 @@ fn PauseDetector.step(edit self, power: F64, word_power: F64, average_power: F64
   is_pause
 }
 
+const source_count = 16
+
+pub type SourceNumber = Int where 0 <= it < source_count
+
 // What's been learned about a live program, and the gain that it's been steered to.
 type Source {
   power: Average,
@@ -115,6 +119,14 @@ fn Source.new(settings: Settings) -> Source {
     steady_power: Average { span: settings.frames_in(steady_average_ms) },
     pause: PauseDetector { loudest_word: RecentPeak.new(settings.frames_in(settings.pause_ms)) },
   }
+}
+
+// Makes it as it was when it was new, without allocating.
+fn Source.freshen(edit self) {
+  @power = Average { span: @power.span }
+  @steady_power = Average { span: @steady_power.span }
+  @pause.loudest_word.clear()
+  @gain_in_parts = unity * parts
 }
 
 // Counts a frame that isn't silent, and returns whether it's part of the program and not a pause.
@@ -139,7 +151,7 @@ spec fn Source.follows(self, settings: Settings) -> Bool {
 spec fn Source.words(self) -> [Reading] { @pause.loudest_word.readings }
 
 // The gain either follows a live source, or makes for a value that a cue has fixed.
-type Mode = live | fixed(GainInParts)
+type Mode = live(SourceNumber) | fixed(GainInParts)
 
 pub type SlowStage {
   target_db: F64,
@@ -151,14 +163,19 @@ pub type SlowStage {
   changeover_rates: Rates,
   meter: Meter,
   word_meter: Meter,
-  source: Source,
-  mode: Mode = :live,
+  sources: List<Source>,
+  mode: Mode = :live(0),
+  // How many more frames the meters will have heard something from before the source's cue.
+  stale_frames: Size = 0,
   // The gain of the last frame. A changeover is under way whenever it isn't the goal.
   gain_in_parts: GainInParts = unity * parts,
-}
+} where sources.size == source_count
+  claim @min_gain <= unity <= @max_gain
   claim @min_gain * parts <= @gain_in_parts <= @max_gain * parts
   claim @min_gain * parts <= @goal() <= @max_gain * parts
-  claim @min_gain * parts <= @source.gain_in_parts <= @max_gain * parts
+  claim every source in @sources {
+    @min_gain * parts <= source.gain_in_parts <= @max_gain * parts
+  }
 
 // Says that the stage works by these settings. Its formulas are written out again here on purpose,
 // so that a slip in a conversion doesn't change both.
@@ -175,7 +192,7 @@ pub spec fn SlowStage.follows(self, settings: Settings) -> Bool {
     and is_rate_of(@changeover_rates.fall, -settings.changeover_db_per_second / frames_per_second)
     and @meter.window.length() == settings.sample_rate * 20 / 1000
     and @word_meter.window.length() == settings.sample_rate * 200 / 1000
-    and @source.follows(settings)
+    and every source in @sources { source.follows(settings) }
 }
 
 spec fn is_gain_of(gain: Gain, db: F64) -> Bool {
@@ -208,7 +225,7 @@ pub fn SlowStage.new(settings: Settings) -> SlowStage {
     },
     meter: Meter.new(settings.frames_in(meter_ms)),
     word_meter: Meter.new(settings.frames_in(word_ms)),
-    source: Source.new(settings),
+    sources: List.filled(source_count, Source.new(settings)),
   }
 }
 
@@ -233,7 +250,7 @@ pub fn SlowStage.gain(self) -> Gain { @gain_in_parts / parts }
 // Returns the gain of the item or the source that's on the air.
 fn SlowStage.goal(self) -> GainInParts {
   match @mode {
-    :live => @source.gain_in_parts
+    :live(number) => @sources[number].gain_in_parts
     :fixed(gain_in_parts) => gain_in_parts
   }
 }
@@ -241,6 +258,19 @@ fn SlowStage.goal(self) -> GainInParts {
 pub fn SlowStage.cue_measured(edit self, level_db: F64) {
   wanted = (F64(unity) * factor_of(@target_db - level_db)).round()
   @mode = :fixed(wanted.to_int_clamped(@min_gain, @max_gain) * parts)
+}
+
+pub fn SlowStage.cue_live(edit self, number: SourceNumber, is_fresh: Bool) {
+  if is_fresh { @sources[number].freshen() }
+  if is_fresh or @mode != :live(number) {
+    @mode = :live(number)
+    @stale_frames = @word_meter.window.length()
+  }
+}
+
+// Says that this source will learn from the next frame.
+spec fn SlowStage.is_steering(self, number: Int) -> Bool {
+  @mode is :live(on_air) and on_air == number and @stale_frames == 0
 }
 
 // Says that the frame which has brought the stage here from `before` was part of a changeover: the
@@ -314,6 +344,25 @@ pub spec fn SlowStage.has_lived(self, past: History) -> Bool {
 // Says that the level of the last 20 ms is 15 dB or more under this power.
 spec fn SlowStage.is_far_under(self, power: F64) -> Bool { @meter.power() <= power * 0.0316 }
 
+// Says that a source has gone from `was` to `now` by the rules, on a frame that the meters have
+// just heard and don't take for silence.
+spec fn SlowStage.has_steered(self, was: Source, now: Source) -> Bool {
+  average = max(was.power.value, was.steady_power.value)
+  latest = Reading { power: min(@word_meter.power(), @meter.power()), age: 0, slots_ago: 0 }
+
+  // No word is missed, and words age only during a drop. A pause, as README.md defines one, moves
+  // neither the gain nor the averages.
+  @rates.allow(was.gain_in_parts, now.gain_in_parts)
+    and have_aged(was.words() + [latest], now.words(), if @is_far_under(average) { 1 } else { 0 })
+    and every word in was.words() {
+      if word.age <= was.pause.loudest_word.span
+          and @is_far_under(word.power)
+          and @is_far_under(average) {
+        identical(now, Source { ..was, pause: now.pause })
+      }
+    }
+}
+
 // Returns the gain for the stream's next frame.
 pub fn SlowStage.step(edit self, frame: Frame) -> Gain {
   claim result == @gain() and @min_gain <= result <= @max_gain
@@ -327,28 +376,19 @@ pub fn SlowStage.step(edit self, frame: Frame) -> Gain {
   claim @meter.window.items()
     == (old @meter).window.items()[1..] + [frame.left * frame.left + frame.right * frame.right]
 
-  // Neither silence nor a pause, as README.md defines one, moves a source's gain or its averages.
-  spec was = old @source
-  spec average = max(was.power.value, was.steady_power.value)
-  claim if not @meter.is_over(@silence) { identical(@source, was) }
-  claim every word in was.words() {
-    if word.age <= was.pause.loudest_word.span
-        and @is_far_under(word.power)
-        and @is_far_under(average) {
-      identical(@source, Source { ..was, pause: @source.pause })
+  claim @word_meter.window.items()
+    == (old @word_meter).window.items()[1..] + [frame.left * frame.left + frame.right * frame.right]
+
+  // Only the source that's being steered learns anything, and not from silence.
+  claim every number, was in old @sources {
+    if (old self).is_steering(number) and @meter.is_over(@silence) {
+      @has_steered(was, @sources[number])
+    } else {
+      identical(@sources[number], was)
     }
   }
 
-  // No word is missed, and words age only during a drop.
-  claim @word_meter.window.items()
-    == (old @word_meter).window.items()[1..] + [frame.left * frame.left + frame.right * frame.right]
-  claim if @mode is :live and @meter.is_over(@silence) {
-    word = Reading { power: min(@word_meter.power(), @meter.power()), age: 0, slots_ago: 0 }
-    have_aged(was.words() + [word], @source.words(), if @is_far_under(average) { 1 } else { 0 })
-  }
-
   // It keeps to its rates, down to the fractions that the result leaves out.
-  claim @rates.allow(was.gain_in_parts, @source.gain_in_parts)
   claim if @has_changed_over(old self) {
     @changeover_rates.allow(old @gain_in_parts, @gain_in_parts)
   } else {
@@ -370,10 +410,12 @@ pub fn SlowStage.step(edit self, frame: Frame) -> Gain {
   is_silent = frame.peak() <= @silence or not @meter.is_over(@silence)
   last_goal = @goal()
 
-  // Silence and pauses stay out of the average, or the gain would rise once the program was back.
-  if @mode is :live and @meter.is_over(@silence) {
-    is_program = @source.learn(@meter.power(), @word_meter.power())
-    if is_program and not is_silent { @steer() }
+  if @stale_frames > 0 {
+    @stale_frames -= 1
+  } else if @mode is :live(number) and @meter.is_over(@silence) {
+    // Silence and pauses stay out of the average, or the gain would rise once the program was back.
+    is_program = @sources[number].learn(@meter.power(), @word_meter.power())
+    if is_program and not is_silent { @steer(number) }
   }
 
   // A source can be steered right past a slow changeover in one frame, and that meets it too.
@@ -387,8 +429,9 @@ pub fn SlowStage.step(edit self, frame: Frame) -> Gain {
   @gain()
 }
 
-fn SlowStage.steer(edit self) {
-  rms = @source.power.value.sqrt()
+fn SlowStage.steer(edit self, number: SourceNumber) {
+  edit source = @sources[number]
+  rms = source.power.value.sqrt()
   wanted = (F64(unity) * @target_rms / rms).to_int_clamped(@min_gain, @max_gain)
-  @source.gain_in_parts = toward(@source.gain_in_parts, wanted * parts, @rates)
+  source.gain_in_parts = toward(source.gain_in_parts, wanted * parts, @rates)
 }

@@ -5,6 +5,9 @@ const usual = default_settings(second)
 
 fn sound(ms: Size, size: i16) -> Call { :push(square(ms, size)) }
 
+// This takes 10 s.
+fn ad() -> List<Call> { [:measured(-9.0), sound(10_000, 11_600)] }
+
 // This takes 12 s.
 fn fade() -> Call {
   sizes: List<i16> = [5800, 2900, 1450, 725, 362, 181]
@@ -77,4 +80,89 @@ test "a level that's out of range is refused, and changes nothing" {
   level_db = each(0.1, -90.1, F64.nan(), F64.infinity(), -F64.infinity())
   out = broadcast(usual, [sound(500, 1040), :measured(level_db), sound(500, 1040)])
   expect out == Broadcast { ..broadcast(usual, [sound(1000, 1040)]), refused: [1] }
+}
+
+test "a quiet guest gets their gain back after an advertisement" {
+  calls = [sound(10_000, 1040)] + ad() + [:live(0), sound(5000, 1040)]
+  out = broadcast(usual, calls)
+  expect db_at(out, 10_000).is_near(12.0, 0.1) and db_at(out, 10_020).is_near(2.0, 0.1)
+  expect stays_near(out, 10_050, 20_000, -9.0)
+  expect stays_near(out, 20_050, 25_000, 12.0)
+
+  slow = broadcast(Settings { ..usual, changeover_db_per_second: 10.0 }, calls)
+  expect db_at(slow, 11_000).is_near(2.0, 0.1) and db_at(slow, 12_000).is_near(-8.0, 0.1)
+}
+
+test "a loud host and a quiet caller each keep their own gain, until one is cued fresh" {
+  var calls: List<Call> = [sound(10_000, 8231), :live(15), sound(10_000, 1040)]
+  for _ in 0..3 {
+    calls += [:live(0), sound(2000, 8231), :live(15), sound(2000, 1040)]
+  }
+
+  out = broadcast(usual, calls + [:fresh(15), sound(2000, 4125)])
+  for start in [20_000, 24_000, 28_000] {
+    expect stays_near(out, start + 50, start + 2000, -6.0)
+    expect stays_near(out, start + 2050, start + 4000, 12.0)
+  }
+
+  expect stays_near(out, 32_050, 34_000, 0.0)
+}
+
+test "a pause's time waits while its source is off the air" {
+  out = broadcast(
+    usual,
+    [sound(10_000, 2067), sound(3000, 260)] + ad() + [:live(0), sound(8000, 260)],
+  )
+
+  expect stays_near(out, 23_050, 24_100, 6.0)
+  expect db_at(out, 26_000).is_near(11.0, 0.5)
+}
+
+test "cueing the source that's being steered changes nothing, and nor does a refused cue" {
+  bad: List<Call> = [
+    :live(-1),
+    :live(16),
+    :fresh(-1),
+    :fresh(16),
+    :measured(0.1),
+    :measured(-90.1),
+    :measured(F64.nan()),
+  ]
+  var calls = List<Call>(), refused = List<Int>()
+  for _ in 0..500 {
+    calls.push(:live(0))
+    for i in 0..bad.size { refused.push(calls.size + i) }
+    calls += bad + [sound(10, 1040)]
+  }
+
+  expect broadcast(usual, calls) == Broadcast { ..broadcast(usual, [sound(5000, 1040)]), refused }
+}
+
+test "a source is steered from exactly 200 ms after the cue that put it on the air" {
+  first = each(sound(100, 0), sound(100, 11_600))
+  cues: List<Call> = each([:live(3)], [:fresh(0)], [:live(1), :live(0)], [:measured(0.0), :live(0)])
+  out = broadcast(usual, cues + [first, sound(200, 11_600)])
+  expect out.gains.find_where(gain => gain.slow != out.gains[0].slow) == 200 * second / 1000
+  expect db_at(out, 200) == 0.0
+}
+
+test "cueing a source again while it waits doesn't make it wait longer" {
+  expect broadcast(usual, [:live(3), sound(100, 1040), :live(3), sound(500, 1040)])
+    == broadcast(usual, [:live(3), sound(600, 1040)])
+}
+
+test "a source is steered while its changeover is still under way" {
+  // The gain climbs from -9 dB at 10 dB a second, and meets the source's at about 1.2 s.
+  settings = Settings { ..usual, changeover_db_per_second: 10.0 }
+  out = broadcast(settings, ad() + [:live(1), sound(3000, 1040)])
+  expect db_at(out, 11_000).is_near(1.0, 0.1) and db_at(out, 12_200).is_near(6.0, 0.1)
+}
+
+test "a changeover is over when the source is steered past it" {
+  // The gain climbs from -1 dB at 0.1 dB a second, and the source comes down through it.
+  settings = Settings { ..usual, changeover_db_per_second: 0.1 }
+  out = broadcast(settings, [:measured(-17.0), sound(11_000, 4125), :live(1), sound(2000, 11_600)])
+  expect db_at(out, 11_300).is_near(-0.97, 0.01)
+  expect slow_gains(out, 11_400, 13_000)
+    == slow_gains(broadcast(settings, [:live(1), sound(2000, 11_600)]), 400, 2000)
 }
