@@ -133,6 +133,10 @@ export fn Leveler.cue_live(edit self, source: Int, is_fresh: Bool) fails BadCue 
   @slow.cue_live(number, is_fresh)
 }
 
+// Stops steering from the next frame that's pushed until the next cue, so that a fade survives and
+// no source learns from it. A changeover that's under way still finishes.
+export fn Leveler.cue_hold(edit self) { @slow.cue_hold() }
+
 // Takes all of `input`, writes the frames that are ready and a gain for each, and returns how many.
 // That's as many as went in, once the delay has filled. The three buffers must not overlap.
 export fn Leveler.push(

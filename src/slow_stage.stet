@@ -150,7 +150,7 @@ spec fn Source.follows(self, settings: Settings) -> Bool {
 // average, from then on.
 spec fn Source.words(self) -> [Reading] { @pause.loudest_word.readings }
 
-// The gain either follows a live source, or makes for a value that a cue has fixed.
+// The gain either follows a live source, or makes for the fixed gain of a measured or held item.
 type Mode = live(SourceNumber) | fixed(GainInParts)
 
 pub type SlowStage {
@@ -267,6 +267,8 @@ pub fn SlowStage.cue_live(edit self, number: SourceNumber, is_fresh: Bool) {
     @stale_frames = @word_meter.window.length()
   }
 }
+
+pub fn SlowStage.cue_hold(edit self) { @mode = :fixed(@goal()) }
 
 // Says that this source will learn from the next frame.
 spec fn SlowStage.is_steering(self, number: Int) -> Bool {

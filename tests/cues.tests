@@ -140,7 +140,13 @@ test "cueing the source that's being steered changes nothing, and nor does a ref
 
 test "a source is steered from exactly 200 ms after the cue that put it on the air" {
   first = each(sound(100, 0), sound(100, 11_600))
-  cues: List<Call> = each([:live(3)], [:fresh(0)], [:live(1), :live(0)], [:measured(0.0), :live(0)])
+  cues: List<Call> = each(
+    [:live(3)],
+    [:measured(0.0), :live(0)],
+    [:fresh(0)],
+    [:live(1), :live(0)],
+    [:hold, :live(0)],
+  )
   out = broadcast(usual, cues + [first, sound(200, 11_600)])
   expect out.gains.find_where(gain => gain.slow != out.gains[0].slow) == 200 * second / 1000
   expect db_at(out, 200) == 0.0
@@ -165,4 +171,35 @@ test "a changeover is over when the source is steered past it" {
   expect db_at(out, 11_300).is_near(-0.97, 0.01)
   expect slow_gains(out, 11_400, 13_000)
     == slow_gains(broadcast(settings, [:live(1), sound(2000, 11_600)]), 400, 2000)
+}
+
+test "a hold keeps the gain through a fade, and the source learns nothing from it" {
+  out = broadcast(usual, [sound(10_000, 11_600), :hold, fade(), :live(0), sound(5000, 11_600)])
+  expect stays_exactly_at(out, 10_000, 22_200, -9.0)
+  expect stays_near(out, 22_200, 27_000, -9.0)
+}
+
+test "a changeover still finishes in a hold" {
+  out = broadcast(usual, [sound(10_000, 1040), :live(1), :hold, sound(5000, 11_600)])
+  expect stays_exactly_at(out, 10_050, 15_000, 0.0)
+}
+
+test "a hold changes nothing in a measured item or another hold, and a refused cue doesn't end it" {
+  start: Call = each(:measured(-9.0), :hold)
+  out = broadcast(usual, [start, sound(5, 1040), :hold, :live(16), sound(1000, 1040)])
+  expect out.gains == broadcast(usual, [start, sound(1005, 1040)]).gains
+}
+
+test "a source's gains are the very same after any break" {
+  breaks: List<List<Call>> = [ad(), [:live(5), sound(20_000, 260)], [:hold, sound(5, 32_767)]]
+  endings = breaks.map(calls => {
+    out = broadcast(usual, [sound(1000, 1040)] + calls + [:live(0), sound(5000, 1040)])
+    Broadcast { ..out, gains: out.gains.last_items(5 * second) }
+  })
+
+  for out in endings {
+    expect slow_gains(out, 50, 5000) == slow_gains(endings[0], 50, 5000)
+    expect stays_exactly_at(out, 50, 200, 3.0)
+    expect db_at(out, 1200).is_near(6.0, 0.1) and db_at(out, 5000).is_near(12.0, 0.1)
+  }
 }

@@ -18,7 +18,7 @@ pub fn square(ms: Size, size: i16) -> List<Frame> {
 pub fn decibels(gain: u32) -> F64 { 20.0 * (F64(gain) / F64(unity)).log10() }
 
 // One call that the daemon makes.
-pub type Call = push(List<Frame>) | flush | measured(F64) | live(Int) | fresh(Int)
+pub type Call = push(List<Frame>) | flush | measured(F64) | live(Int) | fresh(Int) | hold
 
 // All that came out, and the position of each cue that was refused.
 pub data Broadcast { frames: List<Frame>, gains: List<AppliedGain>, refused: List<Int> }
@@ -36,6 +36,7 @@ pub fn broadcast(settings: Settings, calls: [Call]) -> Broadcast {
       :measured(level_db) => station.cue_measured(level_db) catch :level_db { refused.push(at) }
       :live(source) => station.cue_live(source, false) catch :source { refused.push(at) }
       :fresh(source) => station.cue_live(source, true) catch :source { refused.push(at) }
+      :hold => station.cue_hold()
     }
   }
 
