@@ -3,6 +3,7 @@
 import random
 import ../src/audio { Frame }
 import ../src/settings { Settings }
+import ./shows { Call }
 
 // Each setting can be anywhere in its range, apart from the lookahead, which is short so that the
 // shows outlast it.
@@ -21,6 +22,7 @@ pub data Dials {
   fall_hundredths: Int where 10 <= it <= 100_000,
   average_ms: Int where 1 <= it <= 60_000,
   pause_ms: Int where 0 <= it <= 60_000,
+  changeover_hundredths: Int where 10 <= it <= 100_000,
 }
 
 pub fn Dials.settings(self) -> Settings {
@@ -37,6 +39,7 @@ pub fn Dials.settings(self) -> Settings {
     fall_db_per_second: F64(@fall_hundredths) / 100.0,
     average_ms: @average_ms,
     pause_ms: @pause_ms,
+    changeover_db_per_second: F64(@changeover_hundredths) / 100.0,
   }
 }
 
@@ -75,5 +78,32 @@ pub fn brisk_settings(seed: u64) -> Settings {
     fall_db_per_second: 10.0.pow(4.0 * rng.float() - 1.0),
     average_ms: 1 + rng.below(1 << rng.below(12)),
     pause_ms: rng.below(1 << rng.below(11)),
+    changeover_db_per_second: 10.0.pow(4.0 * rng.float() - 1.0),
   }
+}
+
+// Returns three shows' worth of pushes, with flushes and cues between them. A few cues are bad.
+pub fn cued_show(seed: u64) -> List<Call> {
+  var rng = random.new(seed ^ 1), calls = List<Call>()
+  for part in 0..3 {
+    input = show(seed +% u64(part))
+    var at = 0
+    while at < input.size {
+      end = min(at + rng.below(32 << rng.below(8)), input.size)
+      calls.push(:push(copy input[at..end]))
+      at = end
+      for _ in 0..rng.below(3) {
+        source = [0, 0, 0, 1, 1, 15, 15, 16][rng.below(8)]
+        calls.push(match rng.below(8) {
+          0 => :flush
+          1 => :hold
+          2 => :measured(5.0 - 60.0 * rng.float())
+          3 => :fresh(source)
+          else => :live(source)
+        })
+      }
+    }
+  }
+
+  calls
 }

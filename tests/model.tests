@@ -26,7 +26,7 @@ pub type Model {
 
 pub fn Model.new(settings: Settings) -> Model { Model { settings } }
 
-fn factor(db: F64) -> F64 { 10.0.pow(db / 20.0) }
+pub fn factor(db: F64) -> F64 { 10.0.pow(db / 20.0) }
 
 fn Model.frames(self, ms: Int) -> Int { @settings.sample_rate * ms / 1000 }
 
@@ -44,8 +44,19 @@ fn Model.is_far_under_a_word(self, max_age: Int) -> Bool {
   @words.any(word => @drop_frames - word.heard_at <= max_age and @is_far_under(word.power))
 }
 
-pub fn Model.hear(edit self, frame: Frame) -> Kind {
+// Measures a frame, and learns nothing from it.
+pub fn Model.overhear(edit self, frame: Frame) {
   @energies.push(@energies[@energies.size - 1] + Int(frame.left).pow(2) + Int(frame.right).pow(2))
+}
+
+// Returns whether the latest frame is silent.
+pub fn Model.is_silent(self, frame: Frame) -> Bool {
+  F64(max(Int(frame.left).abs(), Int(frame.right).abs())) <= @threshold()
+    or @power(20) <= @threshold() * @threshold()
+}
+
+pub fn Model.hear(edit self, frame: Frame) -> Kind {
+  @overhear(frame)
   if @power(20) <= @threshold() * @threshold() { return :silence }
 
   // An older word that's no louder than this one can't matter again.
@@ -81,14 +92,17 @@ pub fn Model.count_frame(edit self) {
   @averaged_frames += 1
 }
 
+// Returns the factor that would put the average on target, if the latest frame counted toward it.
+pub fn Model.wanted(self) -> F64 {
+  32_767.0 * factor(@settings.target_db) / @next_average(@average, @settings.average_ms).sqrt()
+}
+
 // Returns the gain that follows `before`, if the latest frame is part of the program.
 pub fn Model.steered(self, frame: Frame, before: F64) -> F64 {
-  if F64(max(Int(frame.left).abs(), Int(frame.right).abs())) <= @threshold() { return before }
+  if @is_silent(frame) { return before }
 
   frames_per_second = F64(@settings.sample_rate)
-  average = @next_average(@average, @settings.average_ms)
-  wanted = 32_767.0 * factor(@settings.target_db) / average.sqrt()
-  allowed = unity * wanted.clamp(factor(-@settings.max_cut_db), factor(@settings.max_boost_db))
+  allowed = unity * @wanted().clamp(factor(-@settings.max_cut_db), factor(@settings.max_boost_db))
   allowed.clamp(
     before * factor(-@settings.fall_db_per_second / frames_per_second),
     before * factor(@settings.rise_db_per_second / frames_per_second),
