@@ -408,32 +408,39 @@ pub fn SlowStage.step(edit self, frame: Frame) -> Gain {
   @meter.add(frame)
   @word_meter.add(frame)
 
-  // The meter lags, so it's the peak that stops the gain on the very first frame of a silence.
-  is_silent = frame.peak() <= @silence or not @meter.is_over(@silence)
-  last_goal = @goal()
-
   if @stale_frames > 0 {
     @stale_frames -= 1
   } else if @mode is :live(number) and @meter.is_over(@silence) {
     // Silence and pauses stay out of the average, or the gain would rise once the program was back.
     is_program = @sources[number].learn(@meter.power(), @word_meter.power())
-    if is_program and not is_silent { @steer(number) }
+    if is_program and not @is_silent(frame) and @steer(number) { return @gain() }
   }
 
-  // A source can be steered right past a slow changeover in one frame, and that meets it too.
   goal = @goal()
-  if min(last_goal, goal) <= @gain_in_parts <= max(last_goal, goal) {
-    @gain_in_parts = goal
-  } else if goal < @gain_in_parts or not is_silent {
+  if goal < @gain_in_parts or (goal > @gain_in_parts and not @is_silent(frame)) {
     @gain_in_parts = toward(@gain_in_parts, goal, @changeover_rates)
   }
 
   @gain()
 }
 
-fn SlowStage.steer(edit self, number: SourceNumber) {
+// The meter lags, so it's the peak that stops the gain on the very first frame of a silence.
+fn SlowStage.is_silent(self, frame: Frame) -> Bool {
+  frame.peak() <= @silence or not @meter.is_over(@silence)
+}
+
+// Steers a source by one frame. Unless a changeover is still under way, the stage's gain goes with
+// it, and this returns true.
+fn SlowStage.steer(edit self, number: SourceNumber) -> Bool {
   edit source = @sources[number]
   rms = source.power.value.sqrt()
   wanted = (F64(unity) * @target_rms / rms).to_int_clamped(@min_gain, @max_gain)
-  source.gain_in_parts = toward(source.gain_in_parts, wanted * parts, @rates)
+  from = source.gain_in_parts
+  to = toward(from, wanted * parts, @rates)
+  source.gain_in_parts = to
+
+  // A source can be steered right past a slow changeover in one frame, and that meets it too.
+  has_met = min(from, to) <= @gain_in_parts <= max(from, to)
+  if has_met { @gain_in_parts = to }
+  has_met
 }
