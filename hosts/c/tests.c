@@ -44,7 +44,8 @@ static int64_t energy_of(leveler_Frame frame) {
   return (int64_t)frame.left * frame.left + (int64_t)frame.right * frame.right;
 }
 
-static void check_that_silence_holds_the_slow_gain(int64_t threshold, size_t window) {
+// With cues, a changeover may lower the gain in silence.
+static void check_that_silence_holds_the_slow_gain(int64_t threshold, size_t window, bool is_cued) {
   int64_t energy = 0, rises = 0, silent = 0;
   for (size_t i = 0; i < FRAMES; i++) {
     energy += energy_of(input[i]) - (i < window ? 0 : energy_of(input[i - window]));
@@ -52,7 +53,7 @@ static void check_that_silence_holds_the_slow_gain(int64_t threshold, size_t win
     uint32_t before = i == 0 ? leveler_unity : gains[i - 1].slow;
     rises += gains[i].slow > before;
     if (is_small || energy <= 2 * (int64_t)window * threshold * threshold) {
-      assert(gains[i].slow == before);
+      assert(is_cued ? gains[i].slow <= before : gains[i].slow == before);
       silent++;
     }
   }
@@ -114,7 +115,8 @@ static void test_a_stream_in_uneven_chunks(leveler_Settings settings, Expected e
     assert(gains[i - 1].fast <= gains[i].fast + leveler_unity / expected.delay + 1);
   }
 
-  check_that_silence_holds_the_slow_gain(expected.threshold, (size_t)settings.sample_rate / 50);
+  check_that_silence_holds_the_slow_gain(expected.threshold, (size_t)settings.sample_rate / 50,
+                                         false);
   check_the_slow_gains_rates(settings);
 }
 
@@ -134,6 +136,50 @@ static void test_streams_with_various_settings(void) {
       .rise_db_per_second = 1, .fall_db_per_second = 0.5, .average_ms = 400, .pause_ms = 200,
       .changeover_db_per_second = 10};
   test_a_stream_in_uneven_chunks(gentle, (Expected){2205, 16422, 327});
+}
+
+// Gives a cue of any kind, which may be out of range, and checks its result.
+static void cue_at_random(leveler_Leveler *leveler) {
+  static const int64_t sources[] = {0, 1, 15, -1, 16, INT64_MIN, INT64_MAX};
+  static const double levels[] = {-90, -20, 0, -90.1, 0.1, NAN, INFINITY};
+  int kind = rand() % 3, choice = rand() % 7;
+  if (kind == 0) {
+    leveler_Leveler_cue_hold(leveler);
+    return;
+  }
+
+  leveler_NothingOrBadCue cued = kind == 1
+      ? leveler_Leveler_cue_live(leveler, sources[choice], rand() % 2)
+      : leveler_Leveler_cue_measured(leveler, levels[choice]);
+  assert(cued.kind == (choice < 3 ? leveler_NothingOrBadCue_ok : leveler_NothingOrBadCue_failed));
+  if (choice >= 3) {
+    assert(cued.failed == (kind == 1 ? leveler_BadCue_source : leveler_BadCue_level_db));
+  }
+}
+
+static void test_a_stream_with_cues(void) {
+  fill_input();
+  leveler_Settings settings = leveler_default_settings(RATE);
+  leveler_Leveler leveler = new_leveler(settings);
+  size_t written = 0;
+  for (size_t at = 0; at < FRAMES; at += RATE / 100) {
+    cue_at_random(&leveler);
+    leveler_FrameSlice chunk = {input + at, RATE / 100};
+    written += count_of(
+        leveler_Leveler_push(&leveler, chunk, output_from(written), gains_from(written)));
+  }
+
+  written += count_of(leveler_Leveler_flush(&leveler, output_from(written), gains_from(written)));
+  assert(written == FRAMES);
+  leveler_drop_Leveler(&leveler);
+
+  for (size_t i = 0; i < FRAMES; i++) {
+    assert(abs(output[i].left) <= 29203 && abs(output[i].right) <= 29203);
+  }
+
+  check_that_silence_holds_the_slow_gain(103, RATE / 50, true);
+  settings.rise_db_per_second = settings.fall_db_per_second = settings.changeover_db_per_second;
+  check_the_slow_gains_rates(settings);
 }
 
 static void test_the_longest_delay_in_one_chunk(void) {
@@ -173,6 +219,7 @@ static void test_missing_buffers(void) {
 
 int main(void) {
   test_streams_with_various_settings();
+  test_a_stream_with_cues();
   test_the_longest_delay_in_one_chunk();
   test_a_bad_setting_is_named();
   test_missing_buffers();
