@@ -120,6 +120,19 @@ export fn Leveler.delay(self) -> Size { @fast.line.length() }
 // Cues an item whose RMS level is known, from -90 to 0 dBFS. From the next frame that's pushed, the
 // slow gain changes over to the target minus that level, within its limits, and stays there.
 export fn Leveler.cue_measured(edit self, level_db: F64) fails BadCue {
+  claim if -90.0 <= level_db <= 0.0 {
+    succeeds and @slow.has_cued_measured(old @slow, level_db)
+  } else {
+    fails :level_db and identical(self, old self)
+  }
+
+  claim identical(self, Leveler { ..old self, slow: @slow })
+
+  claim never panics
+  claim never allocates
+  claim never frees
+  claim terminates
+
   // The range isn't in the type, since a bad tag on a recording would then abort the daemon.
   if not lowest_db <= level_db <= 0.0 { fail :level_db }
   @slow.cue_measured(level_db)
@@ -129,13 +142,36 @@ export fn Leveler.cue_measured(edit self, level_db: F64) fails BadCue {
 // slow gain changes over to that source's, and after 200 ms the source is steered from where it
 // left off. A fresh one starts again from 0 dB. Otherwise, if it's already live, nothing changes.
 export fn Leveler.cue_live(edit self, source: Int, is_fresh: Bool) fails BadCue {
+  claim if 0 <= source <= 15 {
+    succeeds and @slow.has_cued_live(old @slow, source, is_fresh)
+  } else {
+    fails :source and identical(self, old self)
+  }
+
+  claim identical(self, Leveler { ..old self, slow: @slow })
+
+  claim never panics
+  claim never allocates
+  claim never frees
+  claim terminates
+
   number = SourceNumber.of(source) else fail :source
   @slow.cue_live(number, is_fresh)
 }
 
 // Stops steering from the next frame that's pushed until the next cue, so that a fade survives and
 // no source learns from it. A changeover that's under way still finishes.
-export fn Leveler.cue_hold(edit self) { @slow.cue_hold() }
+export fn Leveler.cue_hold(edit self) {
+  claim @slow.has_cued_hold(old @slow)
+  claim identical(self, Leveler { ..old self, slow: @slow })
+
+  claim never panics
+  claim never allocates
+  claim never frees
+  claim terminates
+
+  @slow.cue_hold()
+}
 
 // Takes all of `input`, writes the frames that are ready and a gain for each, and returns how many.
 // That's as many as went in, once the delay has filled. The three buffers must not overlap.
@@ -170,6 +206,15 @@ export fn Leveler.push(
     @past.frames == old @past.frames + input and @record == old @record + gains[..ready]
   }
 
+  // Frames that were already pushed keep their slow gains, and sources that are off the air wait.
+  claim (old @past).gains.is_prefix_of(@past.gains) and @slow.has_kept_to_cue(old @slow)
+  claim (old @past).changeovers.is_prefix_of(@past.changeovers)
+
+  // Once a changeover is done, no audio starts another, or moves a measured or held item's gain.
+  claim if not (old @slow).is_changing_over() {
+    @slow.has_stayed_settled(old @slow, @past, (old @past).gains.size)
+  }
+
   claim @streams.starts == old @streams.starts
   claim @holds_in_silence() and @keeps_to_rates() and @eases_down()
 
@@ -190,6 +235,11 @@ export fn Leveler.push(
     // The slow stage has heard the input so far, and its gains wait in the delay with their frames.
     invariant @slow.follows(@settings) and @slow.has_lived(past)
     invariant past.frames == @past.frames + input[..at] and @past.gains.is_prefix_of(past.gains)
+    invariant @past.changeovers.is_prefix_of(past.changeovers) and @slow.has_kept_to_cue(old @slow)
+    invariant if not (old @slow).is_changing_over() {
+      @slow.has_stayed_settled(old @slow, past, @past.gains.size)
+    }
+
     invariant every i in max(padding - at, 0)..@fast.line.length() {
       @fast.line.items()[i].slow == past.gains[@record.size + at - padding + i]
     }
@@ -250,6 +300,9 @@ export fn Leveler.flush(edit self, edit output: [Frame], edit gains: [AppliedGai
   claim if succeeds {
     @past.frames == old @past.frames and @record == old @record + gains[..tail.size]
   }
+
+  // Cues outlast a flush, and so does all else that the slow stage knows.
+  claim identical(@slow, old @slow) and identical(@past, old @past)
 
   // Over the leveler's whole life, as many frames have now come out as went in.
   claim if succeeds { @record.size == @past.frames.size }

@@ -67,7 +67,7 @@ pub fn RecentPeak.new(span: Size) -> RecentPeak {
 
 // Makes it as it was when it was new, without allocating.
 pub fn RecentPeak.clear(edit self) {
-  claim @span == old @span and @readings.size == 0
+  claim @span == old @span and @readings.size == 0 and @power == 0.0
 
   @slots.fill(0.0)
   (@newest, @ticks_in_newest, @power, @readings) = (0, 0, 0.0, proof_only([]))

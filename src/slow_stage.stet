@@ -139,6 +139,12 @@ fn Source.learn(edit self, power: F64, word_power: F64) -> Bool {
   true
 }
 
+spec fn Source.is_new(self) -> Bool {
+  @gain_in_parts == unity * parts
+    and (@power.count, @steady_power.count, @words().size) == (0, 0, 0)
+    and (@power.value, @steady_power.value, @pause.loudest_word.power) == (0.0, 0.0, 0.0)
+}
+
 spec fn Source.follows(self, settings: Settings) -> Bool {
   @power.span == settings.sample_rate * settings.average_ms / 1000
     and @steady_power.span == settings.sample_rate * 1500 / 1000
@@ -207,6 +213,8 @@ pub fn SlowStage.new(settings: Settings) -> SlowStage {
   require settings.problem() is none
 
   claim result.follows(settings)
+  claim result.is_steering(0) and not result.is_changing_over()
+  claim every source in result.sources { source.is_new() }
   claim result.has_lived(History { frames: [], gains: [], changeovers: [] })
 
   SlowStage {
@@ -270,10 +278,69 @@ pub fn SlowStage.cue_live(edit self, number: SourceNumber, is_fresh: Bool) {
 
 pub fn SlowStage.cue_hold(edit self) { @mode = :fixed(@goal()) }
 
-// Says that this source will learn from the next frame.
-spec fn SlowStage.is_steering(self, number: Int) -> Bool {
-  @mode is :live(on_air) and on_air == number and @stale_frames == 0
+// Says that all that's changed since `before` is that the goal is now a measured item's gain.
+pub spec fn SlowStage.has_cued_measured(self, before: SlowStage, level_db: F64) -> Bool {
+  wanted = (F64(unity) * 10.0.pow((@target_db - level_db) / 20.0)).round()
+  identical(self, SlowStage { ..before, mode: @mode })
+    and @mode is :fixed(goal)
+    and goal == wanted.to_int_clamped(@min_gain, @max_gain) * parts
 }
+
+// Says that all that's changed since `before` is that this source is on the air, is new if it was
+// to be fresh, and has 200 ms to wait. If it was on the air and isn't fresh, nothing has changed.
+pub spec fn SlowStage.has_cued_live(self, before: SlowStage, number: Int, is_fresh: Bool) -> Bool {
+  if before.is_live(number) and not is_fresh { return identical(self, before) }
+
+  @is_live(number)
+    and @stale_frames == @word_meter.window.length()
+    and identical(self, SlowStage {
+      ..before,
+      sources: @sources,
+      mode: @mode,
+      stale_frames: @stale_frames,
+    })
+    and every at, source in @sources {
+      if is_fresh and at == number {
+        source.is_new()
+      } else {
+        identical(source, before.sources[at])
+      }
+    }
+}
+
+// Says that all that's changed since `before` is that the goal is now fixed where it was.
+pub spec fn SlowStage.has_cued_hold(self, before: SlowStage) -> Bool {
+  identical(self, SlowStage { ..before, mode: :fixed(before.goal()) })
+}
+
+spec fn SlowStage.is_live(self, number: Int) -> Bool { @mode is :live(on_air) and on_air == number }
+
+pub spec fn SlowStage.is_changing_over(self) -> Bool { @gain_in_parts != @goal() }
+
+// Says that the cue is the same as `before`, and that each source that's off the air has waited.
+pub spec fn SlowStage.has_kept_to_cue(self, before: SlowStage) -> Bool {
+  @mode == before.mode and every number, source in @sources {
+    @is_live(number) or identical(source, before.sources[number])
+  }
+}
+
+// Says that no changeover is under way, nor has been since the stage was `before` and had heard
+// `start` frames. If the item is measured or held, each frame since has had the gain it had then.
+pub spec fn SlowStage.has_stayed_settled(
+  self,
+  before: SlowStage,
+  past: History,
+  start: Int,
+) -> Bool {
+  not @is_changing_over()
+    and every at, is_changeover in past.changeovers { at < start or not is_changeover }
+    and if @mode is :fixed(_) {
+      every at, gain in past.gains { at < start or gain == before.gain() }
+    }
+}
+
+// Says that this source will learn from the next frame.
+spec fn SlowStage.is_steering(self, number: Int) -> Bool { @is_live(number) and @stale_frames == 0 }
 
 // Says that the frame which has brought the stage here from `before` was part of a changeover: the
 // gain wasn't at its goal, and the goal didn't come to meet it.
@@ -372,7 +439,7 @@ pub fn SlowStage.step(edit self, frame: Frame) -> Gain {
 
   // Silence never raises the gain, and the meter that detects it has heard every frame.
   claim if frame.is_within(@silence) or not @meter.is_over(@silence) {
-    may_move_in_silence(old @gain(), result, @has_changed_over(old self))
+    may_move_in_silence(old @gain(), result, @has_changed_over(old self)) and @goal() == old @goal()
   }
 
   claim @meter.window.items()
@@ -388,6 +455,19 @@ pub fn SlowStage.step(edit self, frame: Frame) -> Gain {
     } else {
       identical(@sources[number], was)
     }
+  }
+
+  claim @has_kept_to_cue(old self) and @stale_frames == max(old @stale_frames - 1, 0)
+
+  // A changeover only starts with a cue. It goes at its full rate until it's at its goal, even in a
+  // pause, but doesn't rise in silence.
+  claim if not (old self).is_changing_over() { not @is_changing_over() }
+  claim if @has_changed_over(old self) {
+    lowest = old @gain_in_parts - old @gain() * @changeover_rates.fall
+    highest = old @gain_in_parts + old @gain() * @changeover_rates.rise
+    is_silent = frame.is_within(@silence) or not @meter.is_over(@silence)
+    @gain_in_parts
+      == max(lowest, min(@goal(), if is_silent { old @gain_in_parts } else { highest }))
   }
 
   // It keeps to its rates, down to the fractions that the result leaves out.
