@@ -1,5 +1,7 @@
 // The slow stage, which steers the program's average level toward the target, or follows a cue.
 
+part turns
+
 import ./audio { Amplitude, Frame, Gain, full_scale, unity }
 import ./meter { Meter, max_power }
 import ./recent_peak { Reading, RecentPeak, have_aged }
