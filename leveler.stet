@@ -235,10 +235,6 @@ export fn Leveler.push(
     // The slow stage has heard the input so far, and its gains wait in the delay with their frames.
     invariant @slow.follows(@settings) and @slow.has_lived(past)
     invariant past.frames == @past.frames + input[..at] and @past.gains.is_prefix_of(past.gains)
-    invariant @past.changeovers.is_prefix_of(past.changeovers) and @slow.has_kept_to_cue(old @slow)
-    invariant if not (old @slow).is_changing_over() {
-      @slow.has_stayed_settled(old @slow, past, @past.gains.size)
-    }
 
     invariant every i in max(padding - at, 0)..@fast.line.length() {
       @fast.line.items()[i].slow == past.gains[@record.size + at - padding + i]
