@@ -7,8 +7,12 @@ sudden peaks, without pumping up the background noise in pauses. It takes 16-bit
   gain through silence, and for up to 4 s of a pause that's too noisy to count as silence.
 - The **fast stage** looks 5 ms ahead, and ramps down in time for each peak to fit under the
   ceiling, by default -1 dBFS. Nothing is clipped.
+- **Cues** tell the slow stage where an item or a live source starts, so that each gets its own gain
+  at once, and fades survive.
 
 ## A pause, or a quieter program?
+
+This is about the live source that's being steered. With no cues, that's the whole program.
 
 **Sound is a pause if it's 15 dB under both the average level and the loudest recent word.** A word
 is any 200 ms of sound, and counts as no louder than its last 20 ms. It stays recent until the level
@@ -34,7 +38,10 @@ The limit is that level is all that the rule has to go on:
   that outlasts the pause time pulls the average toward its noise, and then one word may not earn
   another. Uneven noise, such as a rumble, needs about 3 dB more room than steady noise.
 - **A level that sinks slowly takes the average with it,** and is never 15 dB under it. So the gain
-  rises against a song that fades out, and stays up in the pause after it.
+  rises against a song that fades out, and stays up in the pause after it, unless the song is cued
+  as measured or its fade is held.
+- **A knock is taken for the program if it's the very first sound that a source learns from,** and a
+  quiet guest then takes about 8 s longer to come up.
 
 ## Try it
 
@@ -87,23 +94,79 @@ int main(void) {
   `silence_db`, by default -50, above your noise floor. Noise that's over it for longer than a pause
   is taken for a quiet program, and turned up.
 
+## Cue it
+
+Give a cue between two pushes. It takes effect from the next frame that's pushed, writes nothing,
+and outlasts a flush. Here `play` stands for the daemon's pushes.
+
+```c
+enum { HOST = 0, CALLER = 1, RECORDS = 2 };
+
+static void run_show(leveler_Leveler *leveler, double ad_level_db) {
+  play(leveler, "host");  // A new leveler has source 0 on the air.
+  leveler_Leveler_cue_live(leveler, CALLER, true);  // Fresh, since it's a new caller.
+  play(leveler, "caller");
+
+  // If the recording's level is out of range or NaN, steer it instead.
+  if (leveler_Leveler_cue_measured(leveler, ad_level_db).kind != leveler_NothingOrBadCue_ok) {
+    leveler_Leveler_cue_live(leveler, RECORDS, true);
+  }
+  play(leveler, "advertisement");
+
+  leveler_Leveler_cue_live(leveler, RECORDS, true);
+  play(leveler, "unmeasured song");
+  leveler_Leveler_cue_hold(leveler);
+  play(leveler, "its fade");
+
+  leveler_Leveler_cue_live(leveler, CALLER, false);  // The caller has their own gain back.
+  play(leveler, "caller");
+}
+```
+
+- **A measured item** has an RMS level from -90 to 0 dBFS. Its gain is the target minus that level,
+  within the boost and cut limits, and isn't steered.
+- **A live source** has a number from 0 to 15, and its own gain, averages, recent words and pause
+  time, which wait while it's off the air. It starts at 0 dB, and starts so again if it's cued
+  *fresh*. It's steered from 200 ms after the cue that puts it on the air, freshens it or ends its
+  hold. Any other cue for it changes nothing.
+- **A hold** stops steering until the next cue, and no source learns from what plays.
+
+After a measured or live cue, the slow gain **changes over** to that item's or source's gain at
+`changeover_db_per_second`, by default 500, until the two meet. That goes on through pauses and
+holds. On silent frames it may fall, but waits to rise.
+
+A level or a number that's out of range is refused, and changes nothing. The result's `failed` names
+it.
+
 ## What's proved
 
-Of `push` and `flush`, for all audio, settings and chunk sizes, over a leveler's whole life:
+Of `push` and `flush`, for all audio, settings, cues and chunk sizes, over a leveler's whole life:
 
 - No output sample exceeds the ceiling.
 - Both samples of an output frame are its input frame's times the one total gain in the record, to
   the nearest integer. That total is the record's slow gain times its fast gain, rounded down.
 - Each frame comes out once, in order. After a flush, as many have come out as went in.
-- On a silent frame, as NOTES.md defines one, the record's slow gain is the same as on the frame
-  before, even if a chunk ended or a flush came between them.
+- On a silent frame, as NOTES.md defines one, the record's slow gain is no higher than on the frame
+  before, even if a chunk's end, a flush or a cue came between them. Outside a changeover, it's the
+  same.
 - The record's slow gain stays within the boost and cut limits. From one frame to the next it keeps
-  to the rise and fall rates, to within 1 part in `leveler_unity`, since the record is rounded.
+  to the changeover rate in a changeover, and otherwise to the rise and fall rates. That's to within
+  1 part in `leveler_unity`, since the record is rounded.
+- Only a cue starts a changeover. Once that's done, a measured or held item's slow gain doesn't move
+  until the next cue.
+- A source that's off the air doesn't change, and a flush changes no source and no cue.
 - The record's fast gain never falls more steeply than a fade to nothing over the whole lookahead.
   That doesn't compare the frames on either side of a flush.
 - A call writes nothing in its buffers past the count that it returns.
 - A call fails only if a buffer is too short for what's ready, and then it changes nothing.
 - A call always ends, and never panics. The compiler also checks that it never allocates or frees.
+
+Of the three cues:
+
+- A cue is refused exactly when its level or number is out of range, and then it changes nothing.
+- Otherwise it sets the gain to make for, the source and its 200 ms wait, as described above. It
+  changes nothing else, so frames that were already pushed keep their slow gain.
+- A cue always ends, and never panics, allocates or frees.
 
 Of a leveler's settings:
 
@@ -113,10 +176,18 @@ Of a leveler's settings:
 
 Of the slow stage by itself, one frame at a time:
 
-- In a pause, as defined above, neither the gain nor the averages move, and no word is forgotten
-  before the pause time is up. The proof takes the averages as the stage has them, and only shows
-  that they're finite and not negative. Working them out is only tested.
-- The gain keeps to its rates exactly, before it's rounded for the record.
+- In a pause, as defined above, neither the source's gain nor its averages move, and no word is
+  forgotten before the pause time is up. The proof takes the averages as the stage has them, and
+  only shows that they're finite and not negative. Working them out is only tested.
+- No source learns anything during a measured item, a hold or its 200 ms wait.
+- A source's gain keeps to the rise and fall rates exactly, before it's rounded for the record. A
+  changeover moves at exactly its own rate until it gets there, apart from waiting to rise in
+  silence.
+
+Of two slow stages with the same settings, over one turn of a source:
+
+- If they left the source in the same state and then hear the same turn, it ends in the same state,
+  whatever each played in between. They give the same gain once both changeovers are done.
 
 Of the fast stage by itself, one frame at a time:
 
@@ -132,19 +203,22 @@ Of the fast stage by itself, one frame at a time:
 
 ## What's only tested
 
-The proofs limit how the gains may move. A leveler whose slow gain stood still, or whose fast gain
+The proofs limit how the gains may move. A leveler that never steered a source, or whose fast gain
 faded out and stayed down, would meet them. So these rest on tests:
 
 - That the slow stage steers to the target at its full rates, that a drop which outlasts the pause
   time is steered too, and that pauses hold in the record. Each frame's slow gain is compared with a
-  plain model's, on drawn settings and audio.
+  plain model's, on drawn settings, audio and cues.
+- That with no cues, the output and the record are exactly what they were before cues were added.
 - That uneven speech is brought up about as promptly as a steady sound. The tests draw stresses,
   gaps, pauses and pause times at random.
 - That the fast stage leaves quiet audio alone, stays down after a peak, recovers in the release
   time, and doesn't distort bass. Each frame of a recovery is compared with the exact curve, on
   drawn settings.
-- That each setting has the effect that the header describes, and is refused outside its range.
+- That each setting has its default and the effect that the header describes, and is refused outside
+  its range.
 - That the output doesn't depend on how the input is cut into chunks.
-- That C sees the same rules kept, on three sets of settings. The proofs are of the Stet source.
+- That C sees the same rules kept, on three sets of settings, and with cues on one. The proofs are
+  of the Stet source.
 
 All the test audio is synthetic, and the defaults haven't been tuned by ear.

@@ -140,7 +140,8 @@ export fn Leveler.cue_measured(edit self, level_db: F64) fails BadCue {
 
 // Puts a live source on the air, by its number from 0 to 15. From the next frame that's pushed, the
 // slow gain changes over to that source's, and after 200 ms the source is steered from where it
-// left off. A fresh one starts again from 0 dB. Otherwise, if it's already live, nothing changes.
+// left off. A fresh one starts again from 0 dB. Otherwise, if it's already on the air and isn't
+// held, nothing changes.
 export fn Leveler.cue_live(edit self, source: Int, is_fresh: Bool) fails BadCue {
   claim if 0 <= source <= 15 {
     succeeds and @slow.has_cued_live(old @slow, source, is_fresh)

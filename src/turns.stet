@@ -24,6 +24,7 @@ spec fn are_in_step(a: SlowStage, b: SlowStage, number: SourceNumber, count: Int
     and have_heard_alike(a.word_meter, b.word_meter, count)
 }
 
+// Gives both stages the turn's next frame.
 fn step_both(
   edit a: SlowStage,
   edit b: SlowStage,
