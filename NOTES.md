@@ -1,7 +1,9 @@
 # Notes
 
 ## Open questions
-None.
+- Should a slow gain that's under 0 dB rise during dead air? The ticket says that it returns to
+  0 dB, but SPEC.md says that it never rises during silence (rule 3). For now rule 3 wins. The source
+  is forgotten on time, and the changeover waits for sound before it rises, as it does after a cue.
 
 ## Rules that must always hold
 1. No output sample exceeds the ceiling, whatever the cues.
@@ -15,7 +17,8 @@ None.
    to the target, though its level is uneven, and no faster than the rise rate.
 9. On the source that's being steered, background noise isn't pumped up in a pause that's no longer
    than the pause time. README.md says how a pause is told from a quieter program, and its limits
-   apply to this rule and the one before.
+   apply to this rule and the one before. Noise that follows dead air isn't a pause, since the source
+   is fresh.
 10. Once its changeover is done, a source's slow gain doesn't depend on what played between its
     turns.
 11. Once its changeover is done, a measured or held item's slow gain doesn't move until the next
@@ -23,6 +26,10 @@ None.
 12. The slow gain never moves faster than the rate in force. That's the changeover rate during a
     changeover, and the rise or fall rate otherwise.
 13. A cue that's refused changes nothing, and no cue changes a frame that's already been pushed.
+14. With `dead_air_ms` off, or with no dead air, the setting has no effect on the output or the
+    record.
+15. Nothing that a source learned before its dead air affects how it's steered afterward. Only the
+    changeover, which starts from wherever the slow gain was, can differ.
 
 ## Other rules
 - Samples are signed and 16 bits wide.
@@ -41,6 +48,10 @@ None.
 - The 200 ms that a source waits after its cue count every frame that's pushed, silent or not.
   Cueing it again in that time, not fresh, doesn't make it wait longer. Cueing something else and
   then the source does, even with no frame between them.
+- A source is forgotten as the frame that completes its dead air ends, so a cue that comes before
+  the next frame doesn't save it. A hold at that point changes over to 0 dB.
+- If the count of silent frames starts again, as it does after a hold, the same silence can make
+  dead air again.
 - A hold during a measured item, or during another hold, changes nothing.
 - Silence and pauses aren't part of the average level, and silence doesn't use up a pause's time.
 - A burst counts toward the average as at most 9 dB over it, so a knock doesn't duck what follows,
@@ -52,6 +63,6 @@ None.
 - The output has no leading padding. The first pushes write fewer frames, until the delay has
   filled.
 - The output doesn't depend on how the input is cut into chunks.
-- A leveler can be used again after a flush, and keeps its slow gain, its sources and its cue. Its
-  fast gain goes on recovering from the last peak. What follows is a new stream, so if it opens on a
-  peak, its fast gain is already down on its first frame.
+- A leveler can be used again after a flush, and keeps its slow gain, its sources, its cue and its
+  count toward dead air. Its fast gain goes on recovering from the last peak. What follows is a new
+  stream, so if it opens on a peak, its fast gain is already down on its first frame.
