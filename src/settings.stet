@@ -31,8 +31,11 @@ pub data Settings {
   // to be silence, and the slow gain holds. A word stays recent for this much of a drop, so a
   // longer drop is taken for a quieter program, even if it's uneven. From 0 to 60,000.
   pause_ms: Int = 4000,
-  // How fast the slow gain changes over after a cue, either up or down. From 0.1 to 1,000.
+  // How fast the slow gain changes over after a cue or dead air, up or down. From 0.1 to 1,000.
   changeover_db_per_second: F64 = 500.0,
+  // A live source that's silent for this long without a break starts afresh, from 0 dB. From 1,000
+  // to 60,000, or 0 to turn this off.
+  dead_air_ms: Int = 0,
 }
 
 // Names the setting that's out of range.
@@ -50,6 +53,7 @@ pub type BadSetting =
   | average_ms
   | pause_ms
   | changeover_db_per_second
+  | dead_air_ms
 
 // Returns settings that suit speech and music on the radio.
 export fn default_settings(sample_rate: Int) -> Settings { Settings { sample_rate } }
@@ -79,6 +83,7 @@ pub fn Settings.problem(self) -> BadSetting? {
   if not 1 <= @average_ms <= max_ms { return :average_ms }
   if not 0 <= @pause_ms <= max_ms { return :pause_ms }
   if not 0.1 <= @changeover_db_per_second <= 1000.0 { return :changeover_db_per_second }
+  if not (@dead_air_ms == 0 or 1000 <= @dead_air_ms <= max_ms) { return :dead_air_ms }
   none
 }
 

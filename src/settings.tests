@@ -18,6 +18,7 @@ test "every default is the one that the daemon was promised" {
     average_ms: 1500,
     pause_ms: 4000,
     changeover_db_per_second: 500.0,
+    dead_air_ms: 0,
   }
 }
 
