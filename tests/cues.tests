@@ -1,11 +1,12 @@
 import ../src/settings { Settings, default_settings }
 import ./cue_model { CueModel, Event }
 import ./drawn { Dials }
-import ./shows { Broadcast, Call, broadcast, decibels, second, square }
+import ./shows {
+  Broadcast, Call, broadcast, db_at, second, slow_gains, sound, square, stays_exactly_at,
+  stays_near,
+}
 
 const usual = default_settings(second)
-
-fn sound(ms: Size, size: i16) -> Call { :push(square(ms, size)) }
 
 // This takes 10 s.
 fn ad() -> List<Call> { [:measured(-9.0), sound(10_000, 11_600)] }
@@ -14,22 +15,6 @@ fn ad() -> List<Call> { [:measured(-9.0), sound(10_000, 11_600)] }
 fn fade() -> Call {
   sizes: List<i16> = [5800, 2900, 1450, 725, 362, 181]
   :push(sizes.flat_map(size => square(2000, size)))
-}
-
-fn slow_gains(out: Broadcast, from_ms: Size, to_ms: Size) -> List<u32> {
-  out.gains[from_ms * second / 1000..to_ms * second / 1000].map(gain => gain.slow)
-}
-
-// Returns the slow gain of the last frame before a time.
-fn db_at(out: Broadcast, ms: Size) -> F64 { decibels(out.gains[ms * second / 1000 - 1].slow) }
-
-fn stays_near(out: Broadcast, from_ms: Size, to_ms: Size, db: F64) -> Bool {
-  slow_gains(out, from_ms, to_ms).all(gain => decibels(gain).is_near(db, 0.1))
-}
-
-fn stays_exactly_at(out: Broadcast, from_ms: Size, to_ms: Size, db: F64) -> Bool {
-  gains = slow_gains(out, from_ms, to_ms)
-  decibels(gains[0]).is_near(db, 0.1) and gains.all(gain => gain == gains[0])
 }
 
 test "a measured item keeps one gain through its fade, within the limits" {

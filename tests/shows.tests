@@ -20,6 +20,8 @@ pub fn decibels(gain: u32) -> F64 { 20.0 * (F64(gain) / F64(unity)).log10() }
 // One call that the daemon makes.
 pub type Call = push(List<Frame>) | flush | measured(F64) | live(Int) | fresh(Int) | hold
 
+pub fn sound(ms: Size, size: i16) -> Call { :push(square(ms, size)) }
+
 // All that came out, and the position of each cue that was refused.
 pub data Broadcast { frames: List<Frame>, gains: List<AppliedGain>, refused: List<Int> }
 
@@ -42,4 +44,20 @@ pub fn broadcast(settings: Settings, calls: [Call]) -> Broadcast {
 
   expect count + station.flush(edit frames[count..], edit gains[count..]) == size
   Broadcast { frames, gains, refused }
+}
+
+pub fn slow_gains(out: Broadcast, from_ms: Size, to_ms: Size) -> List<u32> {
+  out.gains[from_ms * second / 1000..to_ms * second / 1000].map(gain => gain.slow)
+}
+
+// Returns the slow gain of the last frame before a time.
+pub fn db_at(out: Broadcast, ms: Size) -> F64 { decibels(out.gains[ms * second / 1000 - 1].slow) }
+
+pub fn stays_near(out: Broadcast, from_ms: Size, to_ms: Size, db: F64) -> Bool {
+  slow_gains(out, from_ms, to_ms).all(gain => decibels(gain).is_near(db, 0.1))
+}
+
+pub fn stays_exactly_at(out: Broadcast, from_ms: Size, to_ms: Size, db: F64) -> Bool {
+  gains = slow_gains(out, from_ms, to_ms)
+  decibels(gains[0]).is_near(db, 0.1) and gains.all(gain => gain == gains[0])
 }
