@@ -169,15 +169,20 @@ pub type SlowStage {
   max_gain: Gain,
   rates: Rates,
   changeover_rates: Rates,
+  // How many silent frames in a row make dead air, or 0 if none do.
+  dead_air_frames: Size,
   meter: Meter,
   word_meter: Meter,
   sources: List<Source>,
   mode: Mode = :live(0),
   // How many more frames the meters will have heard something from before the source's cue.
   stale_frames: Size = 0,
+  // How many frames in a row have been silent while a source was steered, up to `dead_air_frames`.
+  silent_frames: Size = 0,
   // The gain of the last frame. A changeover is under way whenever it isn't the goal.
   gain_in_parts: GainInParts = unity * parts,
 } where sources.size == source_count
+  claim @silent_frames <= @dead_air_frames
   claim @min_gain <= unity <= @max_gain
   claim @min_gain * parts <= @gain_in_parts <= @max_gain * parts
   claim @min_gain * parts <= @goal() <= @max_gain * parts
@@ -233,6 +238,7 @@ pub fn SlowStage.new(settings: Settings) -> SlowStage {
       rise: rate_of(settings.changeover_db_per_second, settings.sample_rate),
       fall: rate_of(-settings.changeover_db_per_second, settings.sample_rate),
     },
+    dead_air_frames: settings.frames_in(settings.dead_air_ms),
     meter: Meter.new(settings.frames_in(meter_ms)),
     word_meter: Meter.new(settings.frames_in(word_ms)),
     sources: List.filled(source_count, Source.new(settings)),
@@ -489,6 +495,7 @@ pub fn SlowStage.step(edit self, frame: Frame) -> Gain {
 
   @meter.add(frame)
   @word_meter.add(frame)
+  is_dead_air = @count_silence(frame)
 
   if @stale_frames > 0 {
     @stale_frames -= 1
@@ -503,7 +510,22 @@ pub fn SlowStage.step(edit self, frame: Frame) -> Gain {
     @gain_in_parts = toward(@gain_in_parts, goal, @changeover_rates)
   }
 
+  // This comes last, so that the changeover to 0 dB starts with the next frame.
+  if is_dead_air and @mode is :live(number) { @sources[number].freshen() }
   @gain()
+}
+
+// Counts a frame that the meters have just heard, and returns whether it completes dead air.
+fn SlowStage.count_silence(edit self, frame: Frame) -> Bool {
+  if @mode is :fixed(_) or @stale_frames > 0 or not @is_silent(frame) {
+    @silent_frames = 0
+    return false
+  }
+
+  // The count stops at its limit, so a run gets there only once, and never gets to a limit of 0.
+  if @silent_frames == @dead_air_frames { return false }
+  @silent_frames += 1
+  @silent_frames == @dead_air_frames
 }
 
 // The meter lags, so it's the peak that stops the gain on the very first frame of a silence.
