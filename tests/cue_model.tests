@@ -1,5 +1,5 @@
-// A plain model of cues, written from README.md and NOTES.md. Each source is a model of its own
-// that only hears its own turns, so nothing else that plays can reach it.
+// A plain model of cues and dead air, written from README.md and NOTES.md. Each source is a model
+// of its own that only hears its own turns, so nothing else that plays can reach it.
 
 import ../src/audio { Frame }
 import ../src/settings { Settings }
@@ -20,6 +20,7 @@ pub type Event =
   | fell_in_silence
   | waited_to_rise
   | was_passed
+  | completed_dead_air
   | unknown
 
 type Source { model: Model, gain: Int = (1 << 24) * fine }
@@ -33,6 +34,7 @@ pub type CueModel {
   measured: Int? = none,
   is_held: Bool = false,
   frames_to_wait: Int = 0,
+  silent_run: List<Frame> = [],
   is_changing_over: Bool = false,
   gain: Int = (1 << 24) * fine,
 }
@@ -106,8 +108,7 @@ fn CueModel.steer(edit self, frame: Frame) -> Event {
   :steered
 }
 
-pub fn CueModel.hear(edit self, frame: Frame) -> Event {
-  @stream.overhear(frame)
+fn CueModel.move_gain(edit self, frame: Frame) -> Event {
   side = (@goal() - @gain).sign()
   event = @steer(frame)
   if event is :unknown { return event }
@@ -124,4 +125,21 @@ pub fn CueModel.hear(edit self, frame: Frame) -> Event {
   rate = @settings.changeover_db_per_second
   @gain = @goal().clamp(@reach(@gain, -rate), @reach(@gain, rate))
   if is_silent { :fell_in_silence } else { :changed_over }
+}
+
+pub fn CueModel.hear(edit self, frame: Frame) -> Event {
+  @stream.overhear(frame)
+  is_steered = not @is_held and @measured is none and @frames_to_wait == 0
+  if is_steered and @stream.is_silent(frame) { @silent_run.push(frame) } else { @silent_run = [] }
+
+  event = @move_gain(frame)
+  if event is :unknown or @settings.dead_air_ms == 0 { return event }
+  if @silent_run.size != @settings.sample_rate * @settings.dead_air_ms / 1000 { return event }
+
+  // The new source has heard nothing but the dead air.
+  var model = Model.new(@settings)
+  for silent in @silent_run { model.overhear(silent) }
+  @sources[@on_air] = Source { model }
+  @is_changing_over = true
+  :completed_dead_air
 }

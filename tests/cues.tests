@@ -227,8 +227,32 @@ test "the drawn cues give the model plenty of each event to check" {
     count = events.count(other => other == event)
     if event is :was_passed {
       expect count > 10
+    } else if event is :completed_dead_air {
+      expect count == 0
     } else if event is not :unknown {
       expect count > 20_000
     }
+  }
+}
+
+type DeadAirMs = Int where 1000 <= it <= 1500
+
+test "with dead air, each frame's slow gain is the model's" (dead_air_ms: DeadAirMs, seed: u64) {
+  settings = Settings { ..drawn.brisk_settings(seed), dead_air_ms }
+  _ = expect_model(settings, drawn.patchy_show(settings, seed))
+}
+
+test "the drawn silences give the model plenty of dead air, some of it during a changeover" {
+  var before_dead_air = List<Event>()
+  for seed in 0..60 {
+    settings = Settings { ..drawn.brisk_settings(u64(seed)), dead_air_ms: 1000 }
+    events = expect_model(settings, drawn.patchy_show(settings, u64(seed)))
+    for at, event in events {
+      if event is :completed_dead_air { before_dead_air.push(events[at - 1]) }
+    }
+  }
+
+  for event in [Event.steered, :fell_in_silence, :waited_to_rise] {
+    expect before_dead_air.count(other => other == event) > 5
   }
 }

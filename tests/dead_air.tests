@@ -1,5 +1,6 @@
 import ../leveler { Leveler }
 import ../src/settings { Settings, default_settings }
+import ./drawn
 import ./shows {
   Call, broadcast, db_at, second, slow_gains, sound, square, stays_exactly_at, stays_near,
 }
@@ -136,4 +137,12 @@ test "a cue straight after dead air doesn't save the source, but one a frame soo
     sound(200, 1040),
   ])
   expect stays_exactly_at(out, 15_050, 16_199, db)
+}
+
+test "silences that are too short change nothing, with any cues" (seed: u64) {
+  // The whole show is shorter than 60 s.
+  settings = drawn.brisk_settings(seed)
+  calls = drawn.patchy_show(Settings { ..settings, dead_air_ms: 1000 }, seed)
+  expect broadcast(Settings { ..settings, dead_air_ms: 60_000 }, calls)
+    == broadcast(settings, calls)
 }

@@ -82,7 +82,19 @@ pub fn brisk_settings(seed: u64) -> Settings {
   }
 }
 
-// Returns three shows' worth of pushes, with flushes and cues between them. A few cues are bad.
+// Returns a flush or a cue. A few cues are bad.
+fn interruption(edit rng: random.Rng) -> Call {
+  source = [0, 0, 0, 1, 1, 15, 15, 16][rng.below(8)]
+  match rng.below(8) {
+    0 => :flush
+    1 => :hold
+    2 => :measured(5.0 - 60.0 * rng.float())
+    3 => :fresh(source)
+    else => :live(source)
+  }
+}
+
+// Returns three shows' worth of pushes, with flushes and cues between them.
 pub fn cued_show(seed: u64) -> List<Call> {
   var rng = random.new(seed ^ 1), calls = List<Call>()
   for part in 0..3 {
@@ -92,16 +104,34 @@ pub fn cued_show(seed: u64) -> List<Call> {
       end = min(at + rng.below(32 << rng.below(8)), input.size)
       calls.push(:push(copy input[at..end]))
       at = end
-      for _ in 0..rng.below(3) {
-        source = [0, 0, 0, 1, 1, 15, 15, 16][rng.below(8)]
-        calls.push(match rng.below(8) {
-          0 => :flush
-          1 => :hold
-          2 => :measured(5.0 - 60.0 * rng.float())
-          3 => :fresh(source)
-          else => :live(source)
-        })
-      }
+      for _ in 0..rng.below(3) { calls.push(interruption(edit rng)) }
+    }
+  }
+
+  calls
+}
+
+// Returns hiss whose level is under the silence threshold, though a few of its peaks are over it.
+fn hiss(settings: Settings, frames: Size) -> List<Frame> {
+  threshold = (32_767.0 * 10.0.pow(settings.silence_db / 20.0)).to_int() else panic("not a number")
+  List.filled_by(frames, i => Frame {
+    left: i16(if i % 50 == 49 { threshold + 1 } else { threshold }),
+    right: 0,
+  })
+}
+
+// Returns a show whose feed keeps going silent, often for within a frame of the dead air time. Some
+// of the silences have a flush or a cue in them, or straight after them.
+pub fn patchy_show(settings: Settings, seed: u64) -> List<Call> {
+  var rng = random.new(seed ^ 2), calls = List<Call>()
+  dead_air = settings.sample_rate * settings.dead_air_ms / 1000
+  for part in 0..5 {
+    calls.push(:push(copy show(seed +% u64(part))[..rng.below(1500)]))
+    size = if rng.below(2) == 0 { dead_air - 1 + rng.below(3) } else { rng.below(3 * dead_air) }
+    cut = rng.below(size + 1)
+    for frames in [cut, size - cut] {
+      calls.push(:push(hiss(settings, frames)))
+      if rng.below(3) == 0 { calls.push(interruption(edit rng)) }
     }
   }
 

@@ -182,6 +182,30 @@ static void test_a_stream_with_cues(void) {
   check_the_slow_gains_rates(settings);
 }
 
+// A quiet guest talks for 10 s, and then the feed goes dead.
+static void test_dead_air(void) {
+  for (size_t i = 0; i < FRAMES; i++) {
+    int16_t sample = i >= 10 * RATE ? 0 : i % 240 < 120 ? 1040 : -1040;
+    input[i] = (leveler_Frame){sample, sample};
+  }
+
+  leveler_Settings settings = leveler_default_settings(RATE);
+  settings.dead_air_ms = 999;
+  leveler_LevelerOrBadSetting made = leveler_Leveler_new(&settings);
+  assert(made.kind == leveler_LevelerOrBadSetting_failed);
+  assert(made.failed == leveler_BadSetting_dead_air_ms);
+
+  settings.dead_air_ms = 5000;
+  leveler_Leveler leveler = new_leveler(settings);
+  leveler_FrameSlice all = {input, FRAMES};
+  count_of(leveler_Leveler_push(&leveler, all, output_from(0), gains_from(0)));
+  leveler_drop_Leveler(&leveler);
+
+  uint32_t guest = gains[10 * RATE - 1].slow;
+  assert(gains[15 * RATE - 1].slow == guest && gains[15 * RATE].slow < guest);
+  assert(gains[15 * RATE + RATE / 20].slow == leveler_unity);
+}
+
 static void test_the_longest_delay_in_one_chunk(void) {
   fill_input();
   leveler_Settings settings = leveler_default_settings(768000);
@@ -220,6 +244,7 @@ static void test_missing_buffers(void) {
 int main(void) {
   test_streams_with_various_settings();
   test_a_stream_with_cues();
+  test_dead_air();
   test_the_longest_delay_in_one_chunk();
   test_a_bad_setting_is_named();
   test_missing_buffers();
