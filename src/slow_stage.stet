@@ -495,7 +495,7 @@ pub fn SlowStage.step(edit self, frame: Frame) -> Gain {
 
   @meter.add(frame)
   @word_meter.add(frame)
-  is_dead_air = @count_silence(frame)
+  is_dead_air = @dead_air_frames > 0 and @count_silence(frame)
 
   if @stale_frames > 0 {
     @stale_frames -= 1
@@ -522,7 +522,7 @@ fn SlowStage.count_silence(edit self, frame: Frame) -> Bool {
     return false
   }
 
-  // The count stops at its limit, so a run gets there only once, and never gets to a limit of 0.
+  // The count stops at its limit, so a run gets there only once.
   if @silent_frames == @dead_air_frames { return false }
   @silent_frames += 1
   @silent_frames == @dead_air_frames
