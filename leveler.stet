@@ -26,7 +26,8 @@ pub type Leveler {
   // The rest is only for proofs, and a build leaves it out.
   settings: ProofOnly<Settings>,
   // Every frame that has gone in, and its slow gain.
-  past: ProofOnly<History> = proof_only(History { frames: [], gains: [], changeovers: [] }),
+  past: ProofOnly<History> =
+    proof_only(History { frames: [], gains: [], changeovers: [], dead_air_ends: [] }),
   // Every gain that has been written for the caller.
   record: ProofOnly<List<AppliedGain>> = proof_only([]),
   streams: ProofOnly<Streams> = proof_only(Streams { starts: [0] }),
@@ -211,7 +212,8 @@ export fn Leveler.push(
   claim (old @past).gains.is_prefix_of(@past.gains) and @slow.has_kept_to_cue(old @slow)
   claim (old @past).changeovers.is_prefix_of(@past.changeovers)
 
-  // Once a changeover is done, no audio starts another, or moves a measured or held item's gain.
+  // Once a changeover is done, no audio but dead air starts another, and none at all moves a
+  // measured or held item's gain.
   claim if not (old @slow).is_changing_over() {
     @slow.has_stayed_settled(old @slow, @past, (old @past).gains.size)
   }
@@ -258,7 +260,12 @@ export fn Leveler.push(
 
     spec before = @slow
     slow = @slow.step(frame)
-    spec past = past.followed_by(frame, slow, @slow.has_changed_over(before))
+    spec past = past.followed_by(
+      frame,
+      slow,
+      @slow.has_changed_over(before),
+      @slow.has_found_dead_air(before),
+    )
     leveled = @fast.step(frame, slow)
     if at >= padding {
       (output[at - padding], gains[at - padding]) = (leveled.frame, leveled.gain)

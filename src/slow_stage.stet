@@ -203,6 +203,7 @@ pub spec fn SlowStage.follows(self, settings: Settings) -> Bool {
     and is_rate_of(@rates.fall, -settings.fall_db_per_second / frames_per_second)
     and is_rate_of(@changeover_rates.rise, settings.changeover_db_per_second / frames_per_second)
     and is_rate_of(@changeover_rates.fall, -settings.changeover_db_per_second / frames_per_second)
+    and @dead_air_frames == settings.sample_rate * settings.dead_air_ms / 1000
     and @meter.window.length() == settings.sample_rate * 20 / 1000
     and @word_meter.window.length() == settings.sample_rate * 200 / 1000
     and every source in @sources { source.follows(settings) }
@@ -220,9 +221,9 @@ pub fn SlowStage.new(settings: Settings) -> SlowStage {
   require settings.problem() is none
 
   claim result.follows(settings)
-  claim result.is_steering(0) and not result.is_changing_over()
+  claim result.is_steering(0) and not result.is_changing_over() and result.silent_frames == 0
   claim every source in result.sources { source.is_new() }
-  claim result.has_lived(History { frames: [], gains: [], changeovers: [] })
+  claim result.has_lived(History { frames: [], gains: [], changeovers: [], dead_air_ends: [] })
 
   SlowStage {
     target_db: settings.target_db,
@@ -333,13 +334,16 @@ pub spec fn SlowStage.has_kept_to_cue(self, before: SlowStage) -> Bool {
 }
 
 // Says that no changeover is under way, nor has been since the stage was `before` and had heard
-// `start` frames. If the item is measured or held, each frame since has had the gain it had then.
+// `start` frames, unless a live source has had dead air since. If the item is measured or held,
+// each frame since has had the gain it had then.
 pub spec fn SlowStage.has_stayed_settled(
   self,
   before: SlowStage,
   past: History,
   start: Int,
 ) -> Bool {
+  if @mode is :live(_) and past.dead_air_ends.last() is some(end) and end > start { return true }
+
   not @is_changing_over()
     and every at, is_changeover in past.changeovers { at < start or not is_changeover }
     and if @mode is :fixed(_) {
@@ -350,11 +354,21 @@ pub spec fn SlowStage.has_stayed_settled(
 // Says that this source will learn from the next frame.
 spec fn SlowStage.is_steering(self, number: Int) -> Bool { @is_live(number) and @stale_frames == 0 }
 
-// Says that the frame which has brought the stage here from `before` was part of a changeover: the
-// gain wasn't at its goal, and the goal didn't come to meet it.
+// Says that the frame which has brought the stage here from `before` completed dead air.
+pub spec fn SlowStage.has_found_dead_air(self, before: SlowStage) -> Bool {
+  before.silent_frames < @dead_air_frames and @silent_frames == @dead_air_frames
+}
+
+// The goal that was in force for that frame. Dead air only changes it from the next one.
+spec fn SlowStage.goal_in_force(self, before: SlowStage) -> Int {
+  if @has_found_dead_air(before) { before.goal() } else { @goal() }
+}
+
+// Says that the frame was part of a changeover: the gain wasn't at its goal, and the goal didn't
+// come to meet it.
 pub spec fn SlowStage.has_changed_over(self, before: SlowStage) -> Bool {
-  before.gain_in_parts < min(before.goal(), @goal())
-    or before.gain_in_parts > max(before.goal(), @goal())
+  before.gain_in_parts < min(before.goal(), @goal_in_force(before))
+    or before.gain_in_parts > max(before.goal(), @goal_in_force(before))
 }
 
 // Says that one frame's gain may follow another's. It's within the limits, and has moved no faster
@@ -373,13 +387,26 @@ pub spec fn may_move_in_silence(from: Int, to: Int, is_changeover: Bool) -> Bool
 
 // Every frame that a stage has heard, the gain that it gave each, and whether each was part of a
 // changeover. Only proofs keep one.
-pub spec data History { frames: List<Frame>, gains: List<Int>, changeovers: List<Bool> }
+pub spec data History {
+  frames: List<Frame>,
+  gains: List<Int>,
+  changeovers: List<Bool>,
+  // How many frames had been heard, each time that dead air was found.
+  dead_air_ends: List<Int>,
+}
 
-pub spec fn History.followed_by(self, frame: Frame, gain: Int, is_changeover: Bool) -> History {
+pub spec fn History.followed_by(
+  self,
+  frame: Frame,
+  gain: Int,
+  is_changeover: Bool,
+  is_dead_air: Bool,
+) -> History {
   History {
     frames: @frames + [frame],
     gains: @gains + [gain],
     changeovers: @changeovers + [is_changeover],
+    dead_air_ends: if is_dead_air { @dead_air_ends + [@frames.size + 1] } else { @dead_air_ends },
   }
 }
 
@@ -404,12 +431,22 @@ pub spec fn SlowStage.ends_in_silence(self, frames: [Frame]) -> Bool {
     or last_energies(frames, window).sum() <= 2 * window * @silence * @silence
 }
 
+// Says that the `count` frames before `end` are all silent.
+spec fn SlowStage.is_silent_run(self, frames: [Frame], end: Int, count: Int) -> Bool {
+  count <= end <= frames.size
+    and every at in end - count..end { @ends_in_silence(frames[..at + 1]) }
+}
+
 // Says that the stage is up to date with this history, and has kept its rules all through it.
 pub spec fn SlowStage.has_lived(self, past: History) -> Bool {
   past.frames.size == past.gains.size
     and past.changeovers.size == past.gains.size
     and @meter.window.items() == last_energies(past.frames, @meter.window.length())
     and @gain() == past.gain_before(past.gains.size)
+    and @is_silent_run(past.frames, past.frames.size, @silent_frames)
+    and every end in past.dead_air_ends {
+      @dead_air_frames > 0 and @is_silent_run(past.frames, end, @dead_air_frames)
+    }
     and every at, gain in past.gains {
       @may_move(past.gain_before(at), gain, past.changeovers[at])
         and if @ends_in_silence(past.frames[..at + 1]) {
@@ -447,7 +484,8 @@ pub fn SlowStage.step(edit self, frame: Frame) -> Gain {
 
   // Silence never raises the gain, and the meter that detects it has heard every frame.
   claim if frame.is_within(@silence) or not @meter.is_over(@silence) {
-    may_move_in_silence(old @gain(), result, @has_changed_over(old self)) and @goal() == old @goal()
+    may_move_in_silence(old @gain(), result, @has_changed_over(old self))
+      and @goal_in_force(old self) == old @goal()
   }
 
   claim @meter.window.items()
@@ -456,9 +494,21 @@ pub fn SlowStage.step(edit self, frame: Frame) -> Gain {
   claim @word_meter.window.items()
     == (old @word_meter).window.items()[1..] + [frame.left * frame.left + frame.right * frame.right]
 
-  // Only the source that's being steered learns anything, and not from silence.
+  // Each silent frame of a source that's being steered counts toward dead air, and any other frame
+  // starts the count again.
+  claim if @mode is :live(_)
+      and old @stale_frames == 0
+      and (frame.is_within(@silence) or not @meter.is_over(@silence)) {
+    @silent_frames == min(old @silent_frames + 1, @dead_air_frames)
+  } else {
+    @silent_frames == 0
+  }
+
+  // Only the source that's being steered learns or forgets anything. It doesn't learn from silence.
   claim every number, was in old @sources {
-    if (old self).is_steering(number) and @meter.is_over(@silence) {
+    if (old self).is_steering(number) and @has_found_dead_air(old self) {
+      @sources[number].is_new()
+    } else if (old self).is_steering(number) and @meter.is_over(@silence) {
       @has_steered(was, @sources[number])
     } else {
       identical(@sources[number], was)
@@ -467,29 +517,36 @@ pub fn SlowStage.step(edit self, frame: Frame) -> Gain {
 
   claim @has_kept_to_cue(old self) and @stale_frames == max(old @stale_frames - 1, 0)
 
-  // A changeover only starts with a cue. It goes at its full rate until it's at its goal, even in a
-  // pause, but doesn't rise in silence.
-  claim if not (old self).is_changing_over() { not @is_changing_over() }
+  // A changeover only starts with a cue or dead air. It goes at its full rate until it's at its
+  // goal, even in a pause, but doesn't rise in silence.
+  claim if @is_changing_over() {
+    (old self).is_changing_over() or @has_found_dead_air(old self)
+  }
+
   claim if @has_changed_over(old self) {
     lowest = old @gain_in_parts - old @gain() * @changeover_rates.fall
     highest = old @gain_in_parts + old @gain() * @changeover_rates.rise
     is_silent = frame.is_within(@silence) or not @meter.is_over(@silence)
-    @gain_in_parts
-      == max(lowest, min(@goal(), if is_silent { old @gain_in_parts } else { highest }))
+    @gain_in_parts == max(
+      lowest,
+      min(@goal_in_force(old self), if is_silent { old @gain_in_parts } else { highest }),
+    )
   }
 
   // It keeps to its rates, down to the fractions that the result leaves out.
   claim if @has_changed_over(old self) {
     @changeover_rates.allow(old @gain_in_parts, @gain_in_parts)
   } else {
-    @gain_in_parts == @goal()
+    @gain_in_parts == @goal_in_force(old self)
   }
 
   claim @may_move(old @gain(), result, @has_changed_over(old self))
 
   claim every past: History {
     if (old self).has_lived(past) {
-      @has_lived(past.followed_by(frame, result, @has_changed_over(old self)))
+      @has_lived(
+        past.followed_by(frame, result, @has_changed_over(old self), @has_found_dead_air(old self))
+      )
     }
   }
 

@@ -19,6 +19,8 @@ spec fn are_in_step(a: SlowStage, b: SlowStage, number: SourceNumber, count: Int
     and a.is_live(number)
     and b.is_live(number)
     and a.stale_frames == b.stale_frames
+    and a.dead_air_frames == b.dead_air_frames
+    and (a.stale_frames > 0 or a.silent_frames == b.silent_frames)
     and a.meter.window.length() <= a.word_meter.window.length() <= count + a.stale_frames
     and have_heard_alike(a.meter, b.meter, count)
     and have_heard_alike(a.word_meter, b.word_meter, count)
