@@ -32,10 +32,19 @@ pub type RecentPeak {
       reading.power <= @slots[@slot_before(reading.slots_ago)]
     }
   }
+  // Its layout depends on the span alone, so any two with the same span are alike once cleared.
+  claim @slot_ticks == max(@span.ceil_div(max_slots), 1)
+  claim @slots.size == @span.ceil_div(@slot_ticks) + 1
 
 // The index of the slot that was being filled this many slots ago.
 spec fn RecentPeak.slot_before(self, slots_ago: Int) -> Int {
   if slots_ago <= @newest { @newest - slots_ago } else { @newest - slots_ago + @slots.size }
+}
+
+// Says that it holds no trace of any power or any tick.
+pub spec fn RecentPeak.is_clear(self) -> Bool {
+  identical((@newest, @ticks_in_newest, @readings.size, @power), (0, 0, 0, 0.0))
+    and every slot in @slots { identical(slot, 0.0) }
 }
 
 // Says that `now` is the same readings as `before`, this many ticks later.
@@ -55,7 +64,7 @@ spec fn after_tick(readings: [Reading], new_slots: Int) -> [Reading] {
 
 // A power is remembered for at least `span` ticks, and at most 1% longer.
 pub fn RecentPeak.new(span: Size) -> RecentPeak {
-  claim result.span == span and result.readings.size == 0
+  claim result.span == span and result.is_clear()
 
   slot_ticks = max(span.ceil_div(max_slots), 1)
   RecentPeak {
@@ -67,7 +76,7 @@ pub fn RecentPeak.new(span: Size) -> RecentPeak {
 
 // Makes it as it was when it was new, without allocating.
 pub fn RecentPeak.clear(edit self) {
-  claim @span == old @span and @readings.size == 0 and @power == 0.0
+  claim @span == old @span and @is_clear()
 
   @slots.fill(0.0)
   (@newest, @ticks_in_newest, @power, @readings) = (0, 0, 0.0, proof_only([]))

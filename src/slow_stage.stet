@@ -1,6 +1,6 @@
 // The slow stage, which steers the program's average level toward the target, or follows a cue.
 
-part turns
+part dead_air, turns
 
 import ./audio { Amplitude, Frame, Gain, full_scale, unity }
 import ./meter { Meter, max_power }
@@ -143,8 +143,9 @@ fn Source.learn(edit self, power: F64, word_power: F64) -> Bool {
 
 spec fn Source.is_new(self) -> Bool {
   @gain_in_parts == unity * parts
-    and (@power.count, @steady_power.count, @words().size) == (0, 0, 0)
-    and (@power.value, @steady_power.value, @pause.loudest_word.power) == (0.0, 0.0, 0.0)
+    and (@power.count, @steady_power.count) == (0, 0)
+    and identical((@power.value, @steady_power.value), (0.0, 0.0))
+    and @pause.loudest_word.is_clear()
 }
 
 spec fn Source.follows(self, settings: Settings) -> Bool {
@@ -481,6 +482,9 @@ spec fn SlowStage.has_steered(self, was: Source, now: Source) -> Bool {
 pub fn SlowStage.step(edit self, frame: Frame) -> Gain {
   claim result == @gain() and @min_gain <= result <= @max_gain
   claim (@silence, @min_gain, @max_gain) == old (@silence, @min_gain, @max_gain)
+  claim every settings: Settings {
+    if (old self).follows(settings) { @follows(settings) }
+  }
 
   // Silence never raises the gain, and the meter that detects it has heard every frame.
   claim if frame.is_within(@silence) or not @meter.is_over(@silence) {

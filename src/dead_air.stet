@@ -1,0 +1,92 @@
+// Proves that dead air leaves nothing of a source's past, and that the setting does nothing else.
+// Nothing here is run.
+
+part of slow_stage
+
+// Says that `off` is the same stage as `on`, but with dead air turned off.
+spec fn is_same_but_off(on: SlowStage, off: SlowStage) -> Bool {
+  identical(off, SlowStage { ..on, dead_air_frames: 0, silent_frames: 0 })
+}
+
+// A stage gives a frame the same gain as it would with the setting off, and ends up in the same
+// state unless that frame completes dead air.
+pub fn step_is_as_if_off(edit on: SlowStage, edit off: SlowStage, frame: Frame) {
+  proved require is_same_but_off(on, off)
+
+  claim on.gain() == off.gain()
+  claim on.has_found_dead_air(old on) or is_same_but_off(on, off)
+
+  spec number = if on.mode is :live(on_air) { on_air } else { 0 }
+  spec is_steered = on.is_steering(number)
+  prove identical(on.sources[number], off.sources[number])
+  _ = on.step(frame)
+  _ = off.step(frame)
+  prove identical(on.meter, off.meter)
+  prove identical(on.word_meter, off.word_meter)
+  prove identical(on.meter.power(), off.meter.power())
+  prove identical(on.word_meter.power(), off.word_meter.power())
+  prove on.meter.is_over(on.silence) == off.meter.is_over(off.silence)
+  spec is_dead_air = on.has_found_dead_air(old on)
+  prove is_dead_air or identical(on.sources[number], off.sources[number]) by {
+    cases is_steered and on.meter.is_over(on.silence)
+  }
+
+  prove on.goal_in_force(old on) == off.goal_in_force(old off)
+  prove on.has_changed_over(old on) == off.has_changed_over(old off)
+  prove on.gain_in_parts == off.gain_in_parts
+  prove is_dead_air or identical(on.sources, off.sources)
+}
+
+proof fn new_sources_are_alike(a: Source, b: Source, settings: Settings) {
+  require a.is_new(), b.is_new(), a.follows(settings), b.follows(settings)
+
+  claim identical(a, b)
+}
+
+// Two stages are steering a source that has learned anything at all, and have heard the same dead
+// air, all but its `last` frame. If both hear that and the same `rest`, the source is in the same
+// state, and they give the same gain once their changeovers are done.
+pub fn dead_air_erases_the_past(
+  edit a: SlowStage,
+  edit b: SlowStage,
+  settings: Settings,
+  number: SourceNumber,
+  last: Frame,
+  rest: [Frame],
+) {
+  proved require settings.problem() is none, a.follows(settings), b.follows(settings)
+  proved require a.is_steering(number), b.is_steering(number)
+  proved require a.silent_frames == a.dead_air_frames - 1, b.silent_frames == a.silent_frames
+  proved require have_heard_alike(a.meter, b.meter, a.silent_frames)
+  proved require have_heard_alike(a.word_meter, b.word_meter, a.silent_frames)
+  proved require a.would_be_silent(last)
+
+  claim identical(a.sources[number], b.sources[number])
+  claim a.is_changing_over() or b.is_changing_over() or a.gain() == b.gain()
+
+  // Dead air outlasts the meters, so they hold nothing from before it.
+  prove a.meter.window.length() <= a.word_meter.window.length() <= a.silent_frames
+  prove a.meter.window.items() == b.meter.window.items()
+  prove a.word_meter.window.items() == b.word_meter.window.items()
+
+  _ = a.step(last)
+  _ = b.step(last)
+  prove a.meter.window.items() == b.meter.window.items()
+  prove a.word_meter.window.items() == b.word_meter.window.items()
+  prove a.has_found_dead_air(old a) and b.has_found_dead_air(old b)
+  prove a.sources[number].follows(settings) and b.sources[number].follows(settings)
+  proof new_sources_are_alike(a.sources[number], b.sources[number], settings)
+
+  window = a.word_meter.window.length()
+  for frame in rest {
+    invariant are_in_step(a, b, number, window)
+
+    step_both(edit a, edit b, number, window, frame)
+  }
+}
+
+// Says that this frame would be silent, if it were the next.
+spec fn SlowStage.would_be_silent(self, frame: Frame) -> Bool {
+  energies = @meter.window.items()[1..] + [frame.left * frame.left + frame.right * frame.right]
+  frame.is_within(@silence) or energies.sum() <= 2 * @meter.window.length() * @silence * @silence
+}
