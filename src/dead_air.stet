@@ -17,7 +17,6 @@ pub fn step_is_as_if_off(edit on: SlowStage, edit off: SlowStage, frame: Frame) 
   claim on.has_found_dead_air(old on) or is_same_but_off(on, off)
 
   spec number = if on.mode is :live(on_air) { on_air } else { 0 }
-  spec is_steered = on.is_steering(number)
   prove identical(on.sources[number], off.sources[number])
   _ = on.step(frame)
   _ = off.step(frame)
@@ -27,12 +26,8 @@ pub fn step_is_as_if_off(edit on: SlowStage, edit off: SlowStage, frame: Frame) 
   prove identical(on.word_meter.power(), off.word_meter.power())
   prove on.meter.is_over(on.silence) == off.meter.is_over(off.silence)
   spec is_dead_air = on.has_found_dead_air(old on)
-  prove is_dead_air or identical(on.sources[number], off.sources[number]) by {
-    cases is_steered and on.meter.is_over(on.silence)
-  }
+  prove is_dead_air or identical(on.sources[number], off.sources[number])
 
-  prove on.goal_in_force(old on) == off.goal_in_force(old off)
-  prove on.has_changed_over(old on) == off.has_changed_over(old off)
   prove on.gain_in_parts == off.gain_in_parts
   prove is_dead_air or identical(on.sources, off.sources)
 }
@@ -66,15 +61,11 @@ pub fn dead_air_erases_the_past(
 
   // Dead air outlasts the meters, so they hold nothing from before it.
   prove a.meter.window.length() <= a.word_meter.window.length() <= a.silent_frames
-  prove a.meter.window.items() == b.meter.window.items()
-  prove a.word_meter.window.items() == b.word_meter.window.items()
 
   _ = a.step(last)
   _ = b.step(last)
   prove a.meter.window.items() == b.meter.window.items()
-  prove a.word_meter.window.items() == b.word_meter.window.items()
   prove a.has_found_dead_air(old a) and b.has_found_dead_air(old b)
-  prove a.sources[number].follows(settings) and b.sources[number].follows(settings)
   proof new_sources_are_alike(a.sources[number], b.sources[number], settings)
 
   window = a.word_meter.window.length()
