@@ -2,8 +2,8 @@
 
 ## Open questions
 - Should a slow gain that's under 0 dB rise during dead air? The ticket says that it returns to
-  0 dB, but SPEC.md says that it never rises during silence (rule 3). For now rule 3 wins. The source
-  is forgotten on time, and the changeover waits for sound before it rises, as it does after a cue.
+  0 dB, but SPEC.md says that it never rises during silence (rule 3). For now rule 3 wins. The
+  source is forgotten on time, and the changeover waits for sound before it rises, as after a cue.
 
 ## Rules that must always hold
 1. No output sample exceeds the ceiling, whatever the cues.
@@ -17,8 +17,8 @@
    to the target, though its level is uneven, and no faster than the rise rate.
 9. On the source that's being steered, background noise isn't pumped up in a pause that's no longer
    than the pause time. README.md says how a pause is told from a quieter program, and its limits
-   apply to this rule and the one before. Noise that follows dead air isn't a pause, since the source
-   is fresh.
+   apply to this rule and the one before. Noise that follows dead air isn't a pause, since the
+   source is fresh.
 10. Once its changeover is done, a source's slow gain doesn't depend on what played between its
     turns.
 11. Once its changeover is done, a measured or held item's slow gain doesn't move until the next

@@ -9,6 +9,7 @@ sudden peaks, without pumping up the background noise in pauses. It takes 16-bit
   ceiling, by default -1 dBFS. Nothing is clipped.
 - **Cues** tell the slow stage where an item or a live source starts, so that each gets its own gain
   at once, and fades survive.
+- **Dead air** can start a live source afresh, for a feed that comes back with something else.
 
 ## A pause, or a quieter program?
 
@@ -138,6 +139,28 @@ holds. On silent frames it may fall, but waits to rise.
 A level or a number that's out of range is refused, and changes nothing. The result's `failed` names
 it.
 
+## Start afresh after dead air
+
+A remote feed that goes dead often comes back with something else, which the old gain doesn't suit.
+Set `dead_air_ms` to anything from 1,000 to 60,000 to have the source start again. It's 0 by
+default, which turns this off, and any other value is refused.
+
+```c
+settings.dead_air_ms = 5000;
+```
+
+**Dead air is an unbroken run of silent frames that lasts that long,** rounded down to whole frames,
+while a source is being steered. From the next frame, that source forgets its gain, averages, recent
+words and pause time, and the slow gain changes over to 0 dB. That happens once in each run. The
+source stays on the air with no 200 ms wait, and the other sources are left alone.
+
+- **A gain that's under 0 dB stays there until sound comes back,** and changes over then, since the
+  slow gain never rises in silence. From -9 dB, that takes 18 ms by default.
+- What follows is steered as on any fresh source, so if it's only noise, it's turned up.
+- A frame that isn't silent starts the count again, so a noisy pause is never dead air. So does any
+  frame of a measured item, a hold or a source's 200 ms wait, and those frames don't count.
+- A flush, a refused cue and a cue that changes nothing all leave the count alone.
+
 ## What's proved
 
 Of `push` and `flush`, for all audio, settings, cues and chunk sizes, over a leveler's whole life:
@@ -152,8 +175,10 @@ Of `push` and `flush`, for all audio, settings, cues and chunk sizes, over a lev
 - The record's slow gain stays within the boost and cut limits. From one frame to the next it keeps
   to the changeover rate in a changeover, and otherwise to the rise and fall rates. That's to within
   1 part in `leveler_unity`, since the record is rounded.
-- Only a cue starts a changeover. Once that's done, a measured or held item's slow gain doesn't move
-  until the next cue.
+- Only a cue or dead air starts a changeover. Once that's done, a measured or held item's slow gain
+  doesn't move until the next cue.
+- Nothing is taken for dead air unless the setting is on, and every frame of the last `dead_air_ms`
+  was silent.
 - A source that's off the air doesn't change, and a flush changes no source and no cue.
 - The record's fast gain never falls more steeply than a fade to nothing over the whole lookahead.
   That doesn't compare the frames on either side of a flush.
@@ -177,8 +202,13 @@ Of a leveler's settings:
 Of the slow stage by itself, one frame at a time:
 
 - In a pause, as defined above, neither the source's gain nor its averages move, and no word is
-  forgotten before the pause time is up. The proof takes the averages as the stage has them, and
-  only shows that they're finite and not negative. Working them out is only tested.
+  forgotten before the pause time is up, except by dead air. The proof takes the averages as the
+  stage has them, and only shows that they're finite and not negative. Working them out is only
+  tested.
+- Frames count toward dead air just as described above. The one that completes it leaves the source
+  fresh and still being steered, and changes no other source.
+- A frame gets the same gain as it would with `dead_air_ms` off. Unless it completes dead air, it
+  also leaves the stage in the same state, apart from the count.
 - No source learns anything during a measured item, a hold or its 200 ms wait.
 - A source's gain keeps to the rise and fall rates exactly, before it's rounded for the record. A
   changeover moves at exactly its own rate until it gets there, apart from waiting to rise in
@@ -188,6 +218,8 @@ Of two slow stages with the same settings, over one turn of a source:
 
 - If they left the source in the same state and then hear the same turn, it ends in the same state,
   whatever each played in between. They give the same gain once both changeovers are done.
+- If they hear the same dead air and then the same audio, the source ends in the same state,
+  whatever it had learned in each. Again, they give the same gain once both changeovers are done.
 
 Of the fast stage by itself, one frame at a time:
 
@@ -208,8 +240,10 @@ faded out and stayed down, would meet them. So these rest on tests:
 
 - That the slow stage steers to the target at its full rates, that a drop which outlasts the pause
   time is steered too, and that pauses hold in the record. Each frame's slow gain is compared with a
-  plain model's, on drawn settings, audio and cues.
-- That with no cues, the output and the record are exactly what they were before cues were added.
+  plain model's, on drawn settings, audio, cues and dead air.
+- That with no cues and `dead_air_ms` off, the output and the record are exactly what they were
+  before either was added.
+- That a whole stream with no dead air has the same output and record with the setting on or off.
 - That uneven speech is brought up about as promptly as a steady sound. The tests draw stresses,
   gaps, pauses and pause times at random.
 - That the fast stage leaves quiet audio alone, stays down after a peak, recovers in the release
@@ -218,7 +252,7 @@ faded out and stayed down, would meet them. So these rest on tests:
 - That each setting has its default and the effect that the header describes, and is refused outside
   its range.
 - That the output doesn't depend on how the input is cut into chunks.
-- That C sees the same rules kept, on three sets of settings, and with cues on one. The proofs are
-  of the Stet source.
+- That C sees the same rules kept, on three sets of settings, and with cues and dead air on one
+  each. The proofs are of the Stet source.
 
 All the test audio is synthetic, and the defaults haven't been tuned by ear.
