@@ -172,11 +172,12 @@ Of `push` and `flush`, for all audio, settings, cues and chunk sizes, over a lev
 - On a silent frame, as NOTES.md defines one, the record's slow gain is no higher than on the frame
   before, even if a chunk's end, a flush or a cue came between them. Outside a changeover, it's the
   same.
-- The record's slow gain stays within the boost and cut limits. From one frame to the next it keeps
-  to the changeover rate in a changeover, and otherwise to the rise and fall rates. That's to within
-  1 part in `leveler_unity`, since the record is rounded.
+- The record's slow gain stays within the boost and cut limits. It moves no faster than the
+  changeover rate in a changeover, or than the rise and fall rates otherwise. That's to within
+  1 part in `leveler_unity` on each frame, since the record is rounded.
 - Only a cue or dead air starts a changeover. Once that's done, a measured or held item's slow gain
-  doesn't move until the next cue.
+  doesn't move until the next cue. For a push that begins during a changeover, both are proved only
+  of the slow stage by itself.
 - Nothing is taken for dead air unless the setting is on, and every frame of the last `dead_air_ms`
   was silent.
 - A source that's off the air doesn't change, and a flush changes no source and no cue.
@@ -189,8 +190,8 @@ Of `push` and `flush`, for all audio, settings, cues and chunk sizes, over a lev
 Of the three cues:
 
 - A cue is refused exactly when its level or number is out of range, and then it changes nothing.
-- Otherwise it sets the gain to make for, the source and its 200 ms wait, as described above. It
-  changes nothing else, so frames that were already pushed keep their slow gain.
+- Otherwise it sets what's on the air, the gain to change over to and any 200 ms wait, as "Cue it"
+  describes. It changes nothing else, so frames that were already pushed keep their slow gain.
 - A cue always ends, and never panics, allocates or frees.
 
 Of a leveler's settings:
@@ -202,29 +203,28 @@ Of a leveler's settings:
 Of the slow stage by itself, one frame at a time:
 
 - In a pause, as defined above, neither the source's gain nor its averages move, and no word is
-  forgotten before the pause time is up, except by dead air. The proof takes the averages as the
-  stage has them, and only shows that they're finite and not negative. Working them out is only
-  tested.
+  forgotten before the pause time is up, except by dead air. Working out the averages that a pause
+  is judged by is only tested, though they're proved to be finite and not negative.
 - Frames count toward dead air just as described above. The one that completes it leaves the source
   fresh and still being steered, and changes no other source.
-- A frame gets the same gain as it would with `dead_air_ms` off. Unless it completes dead air, it
-  also leaves the stage in the same state, apart from the count.
+- Until there's dead air, the gain and all that the sources learn are the same as with `dead_air_ms`
+  off. The gain can first differ on the frame after the one that completes dead air.
 - No source learns anything during a measured item, a hold or its 200 ms wait.
-- A source's gain keeps to the rise and fall rates exactly, before it's rounded for the record. A
-  changeover moves at exactly its own rate until it gets there, apart from waiting to rise in
-  silence.
+- A source's gain moves no faster than the rise and fall rates, except when dead air resets it.
+- A changeover moves at its full rate until it's done, apart from waiting to rise in silence.
 
-Of two slow stages with the same settings, over one turn of a source:
+Of the slow stage by itself, for as long as a source stays on the air with no further cue:
 
-- If they left the source in the same state and then hear the same turn, it ends in the same state,
-  whatever each played in between. They give the same gain once both changeovers are done.
-- If they hear the same dead air and then the same audio, the source ends in the same state,
-  whatever it had learned in each. Again, they give the same gain once both changeovers are done.
+- How the source is steered doesn't depend on what played while it was off the air.
+- How it's steered after dead air doesn't depend on anything that it learned before.
+- Both go for the slow gain too, once the changeover is done. Until then, that depends on the gain
+  that the changeover started from.
 
 Of the fast stage by itself, one frame at a time:
 
 - Its gain never jumps up: a frame recovers no more than its share of the release, plus 1 part in
-  `leveler_unity`. That those parts don't add up and shorten a long release is only tested.
+  `leveler_unity`. That those parts don't add up and shorten a long release is only tested. A flush
+  lets a whole lookahead of time pass, so the record can jump up across one.
 - The gain that it works out for a peak is the highest that fits under the ceiling. That the ramp
   stops there is only tested.
 
@@ -238,6 +238,8 @@ Of the fast stage by itself, one frame at a time:
 The proofs limit how the gains may move. A leveler that never steered a source, or whose fast gain
 faded out and stayed down, would meet them. So these rest on tests:
 
+- That what's proved of a stage by itself also holds through `push`. That includes noticing dead air
+  when it's due, and starting the source afresh.
 - That the slow stage steers to the target at its full rates, that a drop which outlasts the pause
   time is steered too, and that pauses hold in the record. Each frame's slow gain is compared with a
   plain model's, on drawn settings, audio, cues and dead air.
