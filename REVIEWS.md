@@ -48,3 +48,64 @@ notation and settings, with `dead_air_ms` of 5,000 unless another is given.
 Three limits that earlier tickets settled are still as described. A guest with a knock every 2 s
 stays turned down after a song, a fade with no cue is ridden up to +15 dB, and the fast gain can
 jump across a flush.
+
+## 2027-01-06, at c4118a1, where the first review didn't look
+
+**Three bugs found.** None breaks SPEC.md's promises about the ceiling, the channels, silence or the
+count of samples. The inputs use the ticket's notation, at 8,000 frames a second. The settings are
+the defaults unless one is given, so dead air is off.
+
+### Bugs
+
+1. **Knocks duck a guest who was on target, and by 25 dB with a short average.**
+   - Input: `average_ms` of 100, 10 s at 1040, and then 60 times 50 ms at 30000 and 1,950 ms at 1040.
+   - Right: the gain stays near +12 dB, as it does with the default average. NOTES.md says that a
+     knock doesn't duck what follows, after a source's first 300 ms. README.md's limit is that a
+     guest who follows a song isn't brought up, and not that one who's on target is turned down.
+   - Seen: +5.7 dB after 30 s of knocks, -0.6 dB after 60 s and -13.1 dB at the end, where the guest
+     comes out at -43 dBFS. Averages of 10 and 50 do the same, and 150 recovers between knocks.
+   - A milder case needs no setting. 400 ms at 4125, 100 ms at 32767 and 10 s at 4125 dip by 4.7 dB,
+     and are over 1 dB down for 3.6 s. The same knock at 10 s dips by 2.1 dB. The early dip also
+     follows a fresh cue or dead air.
+2. **Silence between faint ticks uses up the pause time, and is learned as the program's level.**
+   - Input: 10 s at 2067, 20 s of crackle, and a pause of 3 s at 260. The crackle repeats 799 frames
+     at 30 and one at 1400, so by NOTES.md all but 25 ms of it is silent.
+   - Right: the gain holds at +6 dB, since about 3 s of the pause's 4 s are spent. README.md says
+     that the pause time "leaves out silence", and NOTES.md that silence isn't in the average.
+   - Seen: the noise is pumped up to +14.2 dB. With ticks at 1200, or none, it holds at +6 dB.
+   - Likewise after 10 s at 4125 and 60 s of crackle, 8 s more at 4125 rise to 3.9 dB over the
+     target. With no ticks they stay on it.
+   - The owner may prefer to reword this rule. Gaussian hiss at -47 dBFS is held for 4 s today,
+     though half of its frames are silent, and the rule as written would hold it for about 8 s.
+3. **A 50 ms stress does slow a guest's rise, if it comes often.** This one is minor.
+   - Input: 10 s at 11600, and then a guest who repeats 50 ms at 7000 and 450 ms at 700.
+   - Right: +4.6 dB at 8 s after the song, as for a steady sound of the same level. README.md says
+     that such a stress "can be 20 dB over the rest without slowing anything".
+   - Seen: +0.5 dB. With one stress in each second, there's no lag.
+
+### For the owner to decide
+
+These follow the written rules.
+
+1. **Should the quiet between beats count as a pause?** A live song that repeats 100 ms at 11600 and
+   400 ms at 1040 settles at -24.1 dBFS, 6 dB under the target. Cued as measured, it's on target.
+2. **Should a measured item that's under the silence threshold get its gain?** After 10 s at 11600,
+   a measured cue of -51 and 5 s at 92 stay at the song's -9 dB, and never get their +15 dB.
+3. **Should the gain go on rising once a speaker is over the target?** After a fresh cue, 3 s of
+   room noise at 260 reach +8.4 dB. A speaker at 4125 needs 0 dB, but is first taken to +10.4 dB.
+4. **Should README.md warn against a short average with a fast rise?** With `average_ms` of 1 and a
+   rise rate of 1,000, 10 s at 4125 and 3 s at 260 gain 9.4 dB before the pause is recognized, and
+   keep it. With 10 and 100, that's 1.7 dB.
+
+### What else was tried
+
+All of it was through the library from `stet release`, from C and C++, and showed nothing wrong.
+
+- The fast stage, on 4,000 drawn streams of spikes, ramps and samples of -32768, with lookaheads from
+  one frame to 1 s. Each frame was checked for the ceiling, the hold and ducking too far. Each
+  stream had pushes refused for a buffer one frame short, and was replayed in one push.
+- One leveler for 4.4 billion frames, which is 25 hours at 48 kHz, with no drift. One show at nine
+  sample rates from 1,000 to 768,000. Six sets of settings, which took 17 to 63 ns a frame.
+- Eight levelers on eight threads, 100,000 made and dropped, and a host that changes the rounding
+  mode or traps floating-point exceptions.
+- `playout` with bad rates, a full disk, unreadable input and input written 7 bytes at a time.
