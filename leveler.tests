@@ -486,3 +486,26 @@ test "with no cues, the output and the record are exactly what they used to be" 
 
   expect digest == 239_264_875_176
 }
+
+// The number was recorded before lulls and short averages had rules of their own. It covers each
+// sample and gain of 80 shows, with cues and dead air.
+test "with no lull and an average of 1.5 s or more, the output and the record never change" {
+  var digest = 0
+  for seed in u64(0)..80 {
+    average_ms = [1500, 1501, 2500, 60_000][Int(seed % 4)]
+    settings = Settings { ..drawn.brisk_settings(seed), average_ms, dead_air_ms: 1000 }
+    calls = [shows.Call.push(drawn.show(~seed))]
+      + drawn.patchy_show(settings, seed)
+      + drawn.cued_show(seed)
+
+    out = shows.broadcast(settings, drawn.without_lulls(settings, calls))
+    for at, frame in out.frames {
+      gain = out.gains[at]
+      for n in [Int(frame.left), Int(frame.right), Int(gain.slow), Int(gain.fast)] {
+        digest = (digest * 65_599 + n).floor_mod(1_000_000_000_039)
+      }
+    }
+  }
+
+  expect digest == 893_723_954_109
+}

@@ -111,9 +111,13 @@ pub fn cued_show(seed: u64) -> List<Call> {
   calls
 }
 
+fn threshold_of(settings: Settings) -> Int {
+  (32_767.0 * 10.0.pow(settings.silence_db / 20.0)).to_int() else panic("not a number")
+}
+
 // Returns hiss whose level is under the silence threshold, though a few of its peaks are over it.
 fn hiss(settings: Settings, frames: Size) -> List<Frame> {
-  threshold = (32_767.0 * 10.0.pow(settings.silence_db / 20.0)).to_int() else panic("not a number")
+  threshold = threshold_of(settings)
   List.filled_by(frames, i => Frame {
     left: i16(if i % 50 == 49 { threshold + 1 } else { threshold }),
     right: 0,
@@ -132,6 +136,23 @@ pub fn patchy_show(settings: Settings, seed: u64) -> List<Call> {
     for frames in [cut, size - cut] {
       calls.push(:push(hiss(settings, frames)))
       if rng.below(3) == 0 { calls.push(interruption(edit rng)) }
+    }
+  }
+
+  calls
+}
+
+// Returns the same calls, with a sample just over the silence threshold wherever a lull would
+// start. That leaves runs of quiet frames that are as long as they can be without one.
+pub fn without_lulls(settings: Settings, take calls: List<Call>) -> List<Call> {
+  (threshold, longest_run) = (threshold_of(settings), settings.sample_rate / 1000)
+  var run = longest_run
+  for edit call in calls {
+    if edit call is :push(input) {
+      for edit frame in input {
+        if frame.peak() <= threshold and run == longest_run { frame.left = i16(threshold + 1) }
+        run = if frame.peak() <= threshold { run + 1 } else { 0 }
+      }
     }
   }
 
