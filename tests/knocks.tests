@@ -1,0 +1,36 @@
+import ../src/settings { Settings, default_settings }
+import ./shows { Call, broadcast, db_at, second, sound, stays_exactly_at }
+
+const usual = default_settings(second)
+
+// A guest who needs +12 dB talks for 10 s, and then knocks the microphone every 2 s for 2 minutes.
+fn expect_guest_comes_back(average_ms: Int, knock_ms: Size, margin_db: F64) {
+  var calls: List<Call> = [sound(10_000, 1040)]
+  for _ in 0..60 {
+    calls += [sound(knock_ms, 30_000), sound(2000 - knock_ms, 1040)]
+  }
+
+  out = broadcast(Settings { ..usual, average_ms }, calls)
+  for ms in 10_000..=130_000 by 2000 { expect db_at(out, ms).is_near(12.0, margin_db) }
+}
+
+test "a guest comes back after each knock of 50 ms" {
+  expect_guest_comes_back(each(1, 10, 50, 100, 150, 1500, 60_000), 50, 1.5)
+}
+
+test "a guest comes back after each knock of 100 ms" {
+  expect_guest_comes_back(each(10, 100, 200, 1500), 100, 3.0)
+}
+
+test "a short average holds the gain in the pause that a word dies away into" {
+  sizes: List<i16> = [1460, 1030, 730, 520, 370]
+  calls = [sound(10_000, 2067)] + sizes.map(size => sound(100, size)) + [sound(3000, 260)]
+  out = broadcast(Settings { ..usual, average_ms: each(10, 100) }, calls)
+  expect stays_exactly_at(out, 10_550, 13_500, db_at(out, 10_550))
+}
+
+test "a short average follows a real change of level" {
+  settings = Settings { ..usual, average_ms: each(10, 100) }
+  out = broadcast(settings, [sound(10_000, 1040), sound(5000, 11_600)])
+  expect db_at(out, 11_000).is_near(6.0, 0.1) and db_at(out, 15_000).is_near(-9.0, 0.1)
+}
