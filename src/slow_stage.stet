@@ -135,6 +135,11 @@ fn Source.freshen(edit self) {
 fn Source.learn(edit self, power: F64, word_power: F64) -> Bool {
   proved require 0.0 <= power <= max_power, word_power >= 0.0
 
+  // However far a knock has taken a short average, that can't make the program pass for a pause.
+  claim if @power.span < @steady_power.span and power > (old @steady_power).value * 0.0316 {
+    result
+  }
+
   if @pause.step(power, word_power, max(@power.value, @steady_power.value)) { return false }
   @power.add(power)
   @steady_power.add(power)
