@@ -30,6 +30,8 @@
     record.
 15. Nothing that a source learned before its dead air affects how it's steered afterward. Only the
     changeover, which starts from wherever the slow gain was, can differ.
+16. Knocks don't keep turning down a guest who was on target, however short the average. README.md
+    says how long or frequent they have to be to count as a loud program instead.
 
 ## Other rules
 - Samples are signed and 16 bits wide.

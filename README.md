@@ -19,8 +19,8 @@ This is about the live source that's being steered. With no cues, that's the who
 is any 200 ms of sound, and counts as no louder than its last 20 ms. It stays recent until the level
 has spent `pause_ms`, by default 4 s, at 15 dB or more under the average. That time needn't be in
 one piece, leaves out silence, and may run 1% over. The level is measured over 20 ms, so a pause
-takes up to that long to be recognized. The average here is the higher of two, one over `average_ms`
-and one over 1.5 s, so a short `average_ms` can't follow the level down into a pause.
+takes up to that long to be recognized. The average here is over 1.5 s. If `average_ms` is longer,
+it's the higher of the two.
 
 So about 4 s after a loud song, a quiet guest is judged by their own words. They're brought up about
 as promptly as a steady sound, and their own pauses still hold the gain. One word at the usual level
@@ -43,6 +43,24 @@ The limit is that level is all that the rule has to go on:
   as measured or its fade is held.
 - **A knock is taken for the program if it's the very first sound that a source learns from,** and a
   quiet guest then takes about 8 s longer to come up.
+
+## Knocks
+
+The fast stage catches a knock on the microphone. The slow gain dips for it too, and then comes
+back. At the default rates, a guest who's on target and knocks for 100 ms every 2 s is back within
+3 dB before each knock, with any average.
+
+**If `average_ms` is under 1,500, the average over 1.5 s still judges pauses and bursts.** So the
+gain holds in just the pauses that it does by default, and a burst counts as at most 9 dB over that
+average, however short yours is. The rule has two limits:
+
+- **A real rise in level starts out like a knock.** A short average follows its first 9 dB at its
+  own pace, and the rest at about 20 dB a second. A pause that comes before the 1.5 s average has
+  caught up can be missed. Noise that's 16 dB under a much louder passage is turned up if that
+  passage lasted 2 s, and held if it lasted 3 s.
+- **Long or frequent knocks are a loud program, with any average.** If they lift the 1.5 s average
+  15 dB over the guest, the guest is a pause between them, and is turned down for as long as they go
+  on. Loud knocks of 50 ms twice a second do that, and so do ones of 500 ms every 4 s.
 
 ## Try it
 
@@ -209,6 +227,7 @@ Of the slow stage by itself, one frame at a time:
   fresh and still being steered, and changes no other source.
 - Until there's dead air, the gain and all that the sources learn are the same as with `dead_air_ms`
   off. The gain can first differ on the frame after the one that completes dead air.
+- With `average_ms` under 1,500, sound that's within 15 dB of the 1.5 s average is never a pause.
 - No source learns anything during a measured item, a hold or its 200 ms wait.
 - A source's gain moves no faster than the rise and fall rates, except when dead air resets it.
 - A changeover moves at its full rate until it's done, apart from waiting to rise in silence.
@@ -243,8 +262,10 @@ faded out and stayed down, would meet them. So these rest on tests:
 - That the slow stage steers to the target at its full rates, that a drop which outlasts the pause
   time is steered too, and that pauses hold in the record. Each frame's slow gain is compared with a
   plain model's, on drawn settings, audio, cues and dead air.
-- That with no cues and `dead_air_ms` off, the output and the record are exactly what they were
-  before either was added.
+- That a guest comes back after each knock, and is then no lower with a short average than with the
+  default one. The tests draw averages, guests and knocks at random, at the default rates.
+- That with `average_ms` of 1,500 or more, audio with no lull gets exactly the output and the record
+  that were pinned before lulls and short averages had rules of their own.
 - That a whole stream with no dead air has the same output and record with the setting on or off.
 - That uneven speech is brought up about as promptly as a steady sound. The tests draw stresses,
   gaps, pauses and pause times at random.

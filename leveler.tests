@@ -471,22 +471,6 @@ test "a flush keeps the slow gain and the average" (seed: u64, cut: Cut) {
     == level(settings, input).gains.map(gain => gain.slow)
 }
 
-// The number was recorded before there were cues. It covers each sample and gain of 40 shows.
-test "with no cues, the output and the record are exactly what they used to be" {
-  var digest = 0
-  for seed in 0..40 {
-    out = level(drawn.brisk_settings(u64(seed)), drawn.show(u64(seed)))
-    for at, frame in out.frames {
-      gain = out.gains[at]
-      for n in [Int(frame.left), Int(frame.right), Int(gain.slow), Int(gain.fast)] {
-        digest = (digest * 65_599 + n).floor_mod(1_000_000_000_039)
-      }
-    }
-  }
-
-  expect digest == 239_264_875_176
-}
-
 // The number was recorded before lulls and short averages had rules of their own. It covers each
 // sample and gain of 80 shows, with cues and dead air.
 test "with no lull and an average of 1.5 s or more, the output and the record never change" {

@@ -25,7 +25,8 @@ pub data Settings {
   rise_db_per_second: F64 = 3.0,
   // How fast the slow gain may fall. From 0.1 to 1,000.
   fall_db_per_second: F64 = 6.0,
-  // The time constant of the average level. From 1 to 60,000.
+  // The time constant of the average level. Under 1,500, pauses and bursts are still judged by an
+  // average of 1,500. From 1 to 60,000.
   average_ms: Int = 1500,
   // Sound that's 15 dB under both the average and a recent word is a pause, even if it's too noisy
   // to be silence, and the slow gain holds. A word stays recent for this much of a drop, so a

@@ -42,10 +42,14 @@ type Average { span: Size, count: Size = 0, value: F64 = 0.0 }
 // stage's job, and would otherwise duck the program for seconds.
 const max_surge = 8.0
 
+fn Average.limit_surge(self, value: F64) -> F64 {
+  if @count == 0 { value } else { min(value, @value * max_surge) }
+}
+
 fn Average.add(edit self, value: F64) {
   proved require 0.0 <= value <= max_power
 
-  counted = if @count == 0 { value } else { min(value, @value * max_surge) }
+  counted = @limit_surge(value)
   if @count < @span { @count += 1 }
   gap = counted - @value
   change = gap / F64(@count)
@@ -63,8 +67,9 @@ const pause_share = 0.0316
 // Short enough for one word to fill, and long enough to even out a sharply stressed syllable.
 const word_ms = 200
 
-// The caller's average may be short enough to follow a word down as it dies away, and the pause
-// after it would never be far under that. One of this length isn't, so pauses are judged by both.
+// A short average follows a word down as it dies away, so the pause after it is never far under
+// that. It also follows a knock up, so the program after it is. One of this length does neither, so
+// it judges pauses and bursts for any that's shorter.
 const steady_average_ms = 1500
 
 // Tells a pause from a quieter program. Both are far under the average, but a pause is also far
@@ -140,8 +145,10 @@ fn Source.learn(edit self, power: F64, word_power: F64) -> Bool {
     result
   }
 
-  if @pause.step(power, word_power, max(@power.value, @steady_power.value)) { return false }
-  @power.add(power)
+  is_short = @power.span < @steady_power.span
+  average = if is_short { @steady_power.value } else { max(@power.value, @steady_power.value) }
+  if @pause.step(power, word_power, average) { return false }
+  @power.add(if is_short { @steady_power.limit_surge(power) } else { power })
   @steady_power.add(power)
   true
 }
@@ -467,7 +474,12 @@ spec fn SlowStage.is_far_under(self, power: F64) -> Bool { @meter.power() <= pow
 // Says that a source has gone from `was` to `now` by the rules, on a frame that the meters have
 // just heard and don't take for silence.
 spec fn SlowStage.has_steered(self, was: Source, now: Source) -> Bool {
-  average = max(was.power.value, was.steady_power.value)
+  average = if was.power.span < was.steady_power.span {
+    was.steady_power.value
+  } else {
+    max(was.power.value, was.steady_power.value)
+  }
+
   latest = Reading { power: min(@word_meter.power(), @meter.power()), age: 0, slots_ago: 0 }
 
   // No word is missed, and words age only during a drop. A pause, as README.md defines one, moves

@@ -29,6 +29,23 @@ test "a short average holds the gain in the pause that a word dies away into" {
   expect stays_exactly_at(out, 10_550, 13_500, db_at(out, 10_550))
 }
 
+test "a short average only holds in a pause once the 1.5 s average has caught up with a rise" {
+  (loud_ms, is_held) = each((2000, false), (3000, true))
+  calls = [sound(10_000, 1040), sound(loud_ms, 11_600), sound(3000, 1830)]
+  out = broadcast(Settings { ..usual, average_ms: 100 }, calls)
+  expect (db_at(out, 13_000 + loud_ms) == db_at(out, 10_050 + loud_ms)) == is_held
+}
+
+test "a short average follows the first 9 dB of a rise at once, and the rest at 20 dB a second" {
+  settings = Settings { ..usual, average_ms: 10, fall_db_per_second: 1000.0 }
+  out = broadcast(settings, [sound(10_000, 1040), sound(1000, 11_600)])
+  for ms in [100, 300, 500] {
+    expect db_at(out, 10_000 + ms).is_near(3.0 - F64(ms) / 50.0, 0.2)
+  }
+
+  expect db_at(out, 10_700).is_near(-9.0, 0.1)
+}
+
 test "a short average follows a real change of level" {
   settings = Settings { ..usual, average_ms: each(10, 100) }
   out = broadcast(settings, [sound(10_000, 1040), sound(5000, 11_600)])

@@ -63,7 +63,9 @@ pub fn Model.hear(edit self, frame: Frame) -> Kind {
   power = min(@power(200), @power(20))
   while @words.last() is some(word) and word.power <= power { _ = @words.pop() }
   @words.push(Word { power, heard_at: @drop_frames })
-  if not (@is_far_under(@average) or @is_far_under(@steady_average)) { return :program }
+  is_drop =
+    @is_far_under(@steady_average) or (@settings.average_ms >= 1500 and @is_far_under(@average))
+  if not is_drop { return :program }
 
   span = @frames(@settings.pause_ms)
   kind: Kind = if @is_far_under_a_word(span) {
@@ -82,7 +84,8 @@ pub fn Model.hear(edit self, frame: Frame) -> Kind {
 fn Model.next_average(self, average: F64, ms: Int) -> F64 {
   if @averaged_frames == 0 { return @power(20) }
   weight = min(@averaged_frames + 1, @frames(ms))
-  average + (min(@power(20), 8.0 * average) - average) / F64(weight)
+  most = 8.0 * if ms < 1500 { min(average, @steady_average) } else { average }
+  average + (min(@power(20), most) - average) / F64(weight)
 }
 
 // Counts the latest frame toward the averages.
