@@ -342,7 +342,7 @@ fn expect_model(settings: Settings, input: [Frame]) -> List<Kind> {
   for at, gain in level(settings, input).gains {
     kind = model.hear(input[at])
     slow = F64(gain.slow)
-    if kind is :silence | :pause {
+    if kind is :silence | :lull | :pause {
       expect slow == before
     } else {
       // Each gain is rounded down, and so is the rate, which costs up to 2 at the highest gain.
@@ -376,7 +376,7 @@ test "the drawn shows have plenty of each kind of frame for the model to check" 
     kinds += expect_model(drawn.brisk_settings(u64(seed)), drawn.show(u64(seed)))
   }
 
-  for kind in [Kind.silence, :pause, :program, :quieter_program] {
+  for kind in [Kind.silence, :lull, :pause, :program, :quieter_program] {
     expect kinds.count(other => other == kind) > 2000
   }
 }

@@ -10,6 +10,10 @@ import ./settings { Settings, amplitude_of, factor_of, is_amplitude_of }
 // Long enough to cover a cycle of mains hum, and short enough to see the gaps between words.
 const meter_ms = 20
 
+// Quiet speech is under the silence threshold whenever its wave crosses zero, but not for this
+// long.
+const lull_ms = 1
+
 // One frame's change can be far less than a Gain's smallest step, so each step is cut into this
 // many parts.
 const parts = 1 << 30
@@ -184,6 +188,8 @@ pub type SlowStage {
   changeover_rates: Rates,
   // How many silent frames in a row make dead air, or 0 if none do.
   dead_air_frames: Size,
+  // How many frames in a row have no sample over the threshold, if the last of them is in a lull.
+  lull_frames: Size,
   meter: Meter,
   word_meter: Meter,
   sources: List<Source>,
@@ -217,6 +223,7 @@ pub spec fn SlowStage.follows(self, settings: Settings) -> Bool {
     and is_rate_of(@changeover_rates.rise, settings.changeover_db_per_second / frames_per_second)
     and is_rate_of(@changeover_rates.fall, -settings.changeover_db_per_second / frames_per_second)
     and @dead_air_frames == settings.sample_rate * settings.dead_air_ms / 1000
+    and @lull_frames == 1 + settings.sample_rate / 1000
     and @meter.window.length() == settings.sample_rate * 20 / 1000
     and @word_meter.window.length() == settings.sample_rate * 200 / 1000
     and every source in @sources { source.follows(settings) }
@@ -253,6 +260,7 @@ pub fn SlowStage.new(settings: Settings) -> SlowStage {
       fall: rate_of(-settings.changeover_db_per_second, settings.sample_rate),
     },
     dead_air_frames: settings.frames_in(settings.dead_air_ms),
+    lull_frames: 1 + settings.frames_in(lull_ms),
     meter: Meter.new(settings.frames_in(meter_ms)),
     word_meter: Meter.new(settings.frames_in(word_ms)),
     sources: List.filled(source_count, Source.new(settings)),
@@ -444,6 +452,11 @@ pub spec fn SlowStage.ends_in_silence(self, frames: [Frame]) -> Bool {
     or last_energies(frames, window).sum() <= 2 * window * @silence * @silence
 }
 
+// Says that the last of these frames is in a lull, as README.md defines one.
+spec fn SlowStage.ends_in_lull(self, frames: [Frame]) -> Bool {
+  every at in max(frames.size - @lull_frames, 0)..frames.size { frames[at].is_within(@silence) }
+}
+
 // Says that the `count` frames before `end` are all silent.
 spec fn SlowStage.is_silent_run(self, frames: [Frame], end: Int, count: Int) -> Bool {
   count <= end <= frames.size
@@ -533,6 +546,13 @@ pub fn SlowStage.step(edit self, frame: Frame) -> Gain {
       @has_steered(was, @sources[number])
     } else {
       identical(@sources[number], was)
+    }
+  }
+
+  // In a lull, no source learns anything or spends any of its pause time.
+  claim every past: History {
+    if (old self).has_lived(past) and @ends_in_lull(past.frames + [frame]) {
+      @has_found_dead_air(old self) or identical(@sources, old @sources)
     }
   }
 

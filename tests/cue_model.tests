@@ -95,7 +95,7 @@ fn CueModel.steer(edit self, frame: Frame) -> Event {
 
   kind = @sources[@on_air].model.hear(frame)
   if kind is :either { return :unknown }
-  if kind is :silence | :pause { return :steered }
+  if kind is :silence | :lull | :pause { return :steered }
   if not @sources[@on_air].model.is_silent(frame) {
     before = @sources[@on_air].gain
     @sources[@on_air].gain = @limited(unity * @sources[@on_air].model.wanted()).clamp(

@@ -7,7 +7,7 @@ import ../src/settings { Settings }
 const unity = 16_777_216.0
 
 // What a frame is. A word may stay recent 1% over its time, and if that decides it, it's `either`.
-pub type Kind = silence | pause | program | quieter_program | either
+pub type Kind = silence | lull | pause | program | quieter_program | either
 
 // `heard_at` is how many frames of drop had gone by.
 type Word { power: F64, heard_at: Int }
@@ -16,6 +16,8 @@ pub type Model {
   settings: Settings,
   // The energy of the first n frames, for each n.
   energies: List<Int> = [0],
+  // The size of each frame's larger sample.
+  peaks: List<Int> = [],
   words: List<Word> = [],
   drop_frames: Int = 0,
   average: F64 = 0.0,
@@ -47,6 +49,7 @@ fn Model.is_far_under_a_word(self, max_age: Int) -> Bool {
 // Measures a frame, and learns nothing from it.
 pub fn Model.overhear(edit self, frame: Frame) {
   @energies.push(@energies[@energies.size - 1] + Int(frame.left).pow(2) + Int(frame.right).pow(2))
+  @peaks.push(max(Int(frame.left).abs(), Int(frame.right).abs()))
 }
 
 // Returns whether the latest frame is silent.
@@ -58,6 +61,9 @@ pub fn Model.is_silent(self, frame: Frame) -> Bool {
 pub fn Model.hear(edit self, frame: Frame) -> Kind {
   @overhear(frame)
   if @power(20) <= @threshold() * @threshold() { return :silence }
+
+  threshold = @threshold()
+  if @peaks.last_items(1 + @frames(1)).all(peak => F64(peak) <= threshold) { return :lull }
 
   // An older word that's no louder than this one can't matter again.
   power = min(@power(200), @power(20))
