@@ -32,6 +32,8 @@
     changeover, which starts from wherever the slow gain was, can differ.
 16. Knocks don't keep turning down a guest who was on target, however short the average. README.md
     says how long or frequent they have to be to count as a loud program instead.
+17. A source learns nothing in a lull, as README.md defines one, and spends none of its pause time
+    there.
 
 ## Other rules
 - Samples are signed and 16 bits wide.
@@ -55,7 +57,9 @@
 - If the count of silent frames starts again, as it does after a hold, the same silence can make
   dead air again.
 - A hold during a measured item, or during another hold, changes nothing.
-- Silence and pauses aren't part of the average level, and silence doesn't use up a pause's time.
+- Lulls and pauses aren't part of the average level. A frame that's silent by its own samples, but
+  is in no lull and has a 20 ms level over the threshold, holds the gain and counts toward dead air.
+  Yet a source learns from it, and spends pause time on it, as on any sound.
 - A burst counts toward the average as at most 9 dB over it, so a knock doesn't duck what follows,
   unless it's in the first 300 ms of sound that a source learns from. So the average climbs by at
   most 30 dB in each `average_ms`, and short, sparse hits over a quiet bed can come out over the

@@ -18,9 +18,16 @@ This is about the live source that's being steered. With no cues, that's the who
 **Sound is a pause if it's 15 dB under both the average level and the loudest recent word.** A word
 is any 200 ms of sound, and counts as no louder than its last 20 ms. It stays recent until the level
 has spent `pause_ms`, by default 4 s, at 15 dB or more under the average. That time needn't be in
-one piece, leaves out silence, and may run 1% over. The level is measured over 20 ms, so a pause
-takes up to that long to be recognized. The average here is over 1.5 s. If `average_ms` is longer,
-it's the higher of the two.
+one piece, and may run 1% over. The level is measured over 20 ms, so a pause takes up to that long
+to be recognized. The average here is over 1.5 s. If `average_ms` is longer, it's the higher of the
+two.
+
+**A source's averages, recent words and pause time all wait in a lull,** and whenever the level is
+no higher than the silence threshold. A frame is in a lull if neither it nor any frame in the 1 ms
+before it, rounded down to whole frames, has a sample over that threshold. That's judged on the
+stream as pushed, across cues and flushes. So a tick on a silent line spends only about 1 ms of a
+pause, and quiet speech still counts as its wave crosses zero. Noise that's half lulls is held for
+twice the pause time.
 
 So about 4 s after a loud song, a quiet guest is judged by their own words. They're brought up about
 as promptly as a steady sound, and their own pauses still hold the gain. One word at the usual level
@@ -227,6 +234,8 @@ Of the slow stage by itself, one frame at a time:
   fresh and still being steered, and changes no other source.
 - Until there's dead air, the gain and all that the sources learn are the same as with `dead_air_ms`
   off. The gain can first differ on the frame after the one that completes dead air.
+- In a lull, as defined above, no source's gain, averages, recent words or pause time change, except
+  by dead air. No other frame is taken for a lull.
 - With `average_ms` under 1,500, sound that's within 15 dB of the 1.5 s average is never a pause.
 - No source learns anything during a measured item, a hold or its 200 ms wait.
 - A source's gain moves no faster than the rise and fall rates, except when dead air resets it.

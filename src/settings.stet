@@ -30,7 +30,8 @@ pub data Settings {
   average_ms: Int = 1500,
   // Sound that's 15 dB under both the average and a recent word is a pause, even if it's too noisy
   // to be silence, and the slow gain holds. A word stays recent for this much of a drop, so a
-  // longer drop is taken for a quieter program, even if it's uneven. From 0 to 60,000.
+  // longer drop is taken for a quieter program, even if it's uneven. Lulls, where no sample has
+  // been over `silence_db` for 1 ms, don't count toward that time. From 0 to 60,000.
   pause_ms: Int = 4000,
   // How fast the slow gain changes over after a cue or dead air, up or down. From 0.1 to 1,000.
   changeover_db_per_second: F64 = 500.0,

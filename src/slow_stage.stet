@@ -10,8 +10,7 @@ import ./settings { Settings, amplitude_of, factor_of, is_amplitude_of }
 // Long enough to cover a cycle of mains hum, and short enough to see the gaps between words.
 const meter_ms = 20
 
-// Quiet speech is under the silence threshold whenever its wave crosses zero, but not for this
-// long.
+// Quiet speech dips under the silence threshold at each zero crossing, but not for this long.
 const lull_ms = 1
 
 // One frame's change can be far less than a Gain's smallest step, so each step is cut into this
@@ -170,9 +169,9 @@ spec fn Source.follows(self, settings: Settings) -> Bool {
     and @pause.loudest_word.span == settings.sample_rate * settings.pause_ms / 1000
 }
 
-// There's a word for each frame whose last 20 ms weren't silent. Its power is that of the last
-// 200 ms or the last 20, whichever is less. Its age counts such frames that were far under the
-// average, from then on.
+// There's a word for each frame that's in no lull, and whose last 20 ms weren't silent. Its power
+// is that of the last 200 ms or the last 20, whichever is less. Its age counts such frames that
+// were far under the average, from then on.
 spec fn Source.words(self) -> [Reading] { @pause.loudest_word.readings }
 
 // The gain either follows a live source, or makes for the fixed gain of a measured or held item.
@@ -196,6 +195,8 @@ pub type SlowStage {
   mode: Mode = :live(0),
   // How many more frames the meters will have heard something from before the source's cue.
   stale_frames: Size = 0,
+  // How many more frames with no sample over the threshold would make a lull. It's 0 during one.
+  frames_to_lull: Size = 0,
   // How many frames in a row have been silent while a source was steered, up to `dead_air_frames`.
   silent_frames: Size = 0,
   // The gain of the last frame. A changeover is under way whenever it isn't the goal.
@@ -485,7 +486,7 @@ pub spec fn SlowStage.has_lived(self, past: History) -> Bool {
 spec fn SlowStage.is_far_under(self, power: F64) -> Bool { @meter.power() <= power * 0.0316 }
 
 // Says that a source has gone from `was` to `now` by the rules, on a frame that the meters have
-// just heard and don't take for silence.
+// just heard and don't take for silence, and that's in no lull.
 spec fn SlowStage.has_steered(self, was: Source, now: Source) -> Bool {
   average = if was.power.span < was.steady_power.span {
     was.steady_power.value
@@ -538,11 +539,11 @@ pub fn SlowStage.step(edit self, frame: Frame) -> Gain {
     @silent_frames == 0
   }
 
-  // Only the source that's being steered learns or forgets anything. It doesn't learn from silence.
+  // Only the source that's being steered learns or forgets anything. It only learns from sound.
   claim every number, was in old @sources {
     if (old self).is_steering(number) and @has_found_dead_air(old self) {
       @sources[number].is_new()
-    } else if (old self).is_steering(number) and @meter.is_over(@silence) {
+    } else if (old self).is_steering(number) and @meter.is_over(@silence) and @frames_to_lull > 0 {
       @has_steered(was, @sources[number])
     } else {
       identical(@sources[number], was)
@@ -593,12 +594,13 @@ pub fn SlowStage.step(edit self, frame: Frame) -> Gain {
 
   @meter.add(frame)
   @word_meter.add(frame)
+  @frames_to_lull = if frame.peak() > @silence { @lull_frames } else { max(@frames_to_lull - 1, 0) }
   is_dead_air = @dead_air_frames > 0 and @count_silence(frame)
 
   if @stale_frames > 0 {
     @stale_frames -= 1
-  } else if @mode is :live(number) and @meter.is_over(@silence) {
-    // Silence and pauses stay out of the average, or the gain would rise once the program was back.
+  } else if @mode is :live(number) and @hears_sound() {
+    // Lulls and pauses stay out of the average, or the gain would rise once the program was back.
     is_program = @sources[number].learn(@meter.power(), @word_meter.power())
     if is_program and not @is_silent(frame) and @steer(number) { return @gain() }
   }
@@ -625,6 +627,10 @@ fn SlowStage.count_silence(edit self, frame: Frame) -> Bool {
   @silent_frames += 1
   @silent_frames == @dead_air_frames
 }
+
+// Returns whether a source can learn from the latest frame. One tick can keep the meter over the
+// threshold for 20 ms, so that isn't enough.
+fn SlowStage.hears_sound(self) -> Bool { @meter.is_over(@silence) and @frames_to_lull > 0 }
 
 // The meter lags, so it's the peak that stops the gain on the very first frame of a silence.
 fn SlowStage.is_silent(self, frame: Frame) -> Bool {
