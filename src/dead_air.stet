@@ -54,6 +54,7 @@ pub fn dead_air_erases_the_past(
   proved require a.silent_frames == a.dead_air_frames - 1, b.silent_frames == a.silent_frames
   proved require have_heard_alike(a.meter, b.meter, a.silent_frames)
   proved require have_heard_alike(a.word_meter, b.word_meter, a.silent_frames)
+  proved require are_near_lull_alike(a, b, a.silent_frames)
   proved require a.would_be_silent(last)
 
   claim identical(a.sources[number], b.sources[number])
@@ -65,6 +66,7 @@ pub fn dead_air_erases_the_past(
   _ = a.step(last)
   _ = b.step(last)
   prove a.meter.window.items() == b.meter.window.items()
+  prove a.frames_to_lull == b.frames_to_lull
   prove a.has_found_dead_air(old a) and b.has_found_dead_air(old b)
   proof new_sources_are_alike(a.sources[number], b.sources[number], settings)
 

@@ -202,7 +202,7 @@ pub type SlowStage {
   // The gain of the last frame. A changeover is under way whenever it isn't the goal.
   gain_in_parts: GainInParts = unity * parts,
 } where sources.size == source_count
-  claim @silent_frames <= @dead_air_frames
+  claim @silent_frames <= @dead_air_frames and @frames_to_lull <= @lull_frames
   claim @min_gain <= unity <= @max_gain
   claim @min_gain * parts <= @gain_in_parts <= @max_gain * parts
   claim @min_gain * parts <= @goal() <= @max_gain * parts
@@ -458,6 +458,13 @@ spec fn SlowStage.ends_in_lull(self, frames: [Frame]) -> Bool {
   every at in max(frames.size - @lull_frames, 0)..frames.size { frames[at].is_within(@silence) }
 }
 
+// Says that the count toward a lull started at the last of these frames that's over the threshold.
+spec fn SlowStage.has_counted_to_lull(self, frames: [Frame]) -> Bool {
+  start = frames.size - (@lull_frames - @frames_to_lull)
+  (@frames_to_lull == 0 or (0 < start <= frames.size and not frames[start - 1].is_within(@silence)))
+    and every at in max(start, 0)..frames.size { frames[at].is_within(@silence) }
+}
+
 // Says that the `count` frames before `end` are all silent.
 spec fn SlowStage.is_silent_run(self, frames: [Frame], end: Int, count: Int) -> Bool {
   count <= end <= frames.size
@@ -469,6 +476,7 @@ pub spec fn SlowStage.has_lived(self, past: History) -> Bool {
   past.frames.size == past.gains.size
     and past.changeovers.size == past.gains.size
     and @meter.window.items() == last_energies(past.frames, @meter.window.length())
+    and @has_counted_to_lull(past.frames)
     and @gain() == past.gain_before(past.gains.size)
     and @is_silent_run(past.frames, past.frames.size, @silent_frames)
     and every end in past.dead_air_ends {
@@ -513,6 +521,7 @@ spec fn SlowStage.has_steered(self, was: Source, now: Source) -> Bool {
 pub fn SlowStage.step(edit self, frame: Frame) -> Gain {
   claim result == @gain() and @min_gain <= result <= @max_gain
   claim (@silence, @min_gain, @max_gain) == old (@silence, @min_gain, @max_gain)
+  claim @lull_frames == old @lull_frames
   claim every settings: Settings {
     if (old self).follows(settings) { @follows(settings) }
   }
@@ -550,7 +559,13 @@ pub fn SlowStage.step(edit self, frame: Frame) -> Gain {
     }
   }
 
-  // In a lull, no source learns anything or spends any of its pause time.
+  // It finds every lull and no others. In one, no source learns anything or spends its pause time.
+  claim every past: History {
+    if (old self).has_lived(past) {
+      (@frames_to_lull == 0) == @ends_in_lull(past.frames + [frame])
+    }
+  }
+
   claim every past: History {
     if (old self).has_lived(past) and @ends_in_lull(past.frames + [frame]) {
       @has_found_dead_air(old self) or identical(@sources, old @sources)

@@ -10,6 +10,13 @@ spec fn have_heard_alike(a: Meter, b: Meter, count: Int) -> Bool {
     }
 }
 
+// Says that two stages are as far from a lull as the same last `count` frames would leave them.
+spec fn are_near_lull_alike(a: SlowStage, b: SlowStage, count: Int) -> Bool {
+  a.lull_frames == b.lull_frames
+    and (a.frames_to_lull == b.frames_to_lull
+      or max(a.frames_to_lull, b.frames_to_lull) <= a.lull_frames - count)
+}
+
 // Says that two stages steer alike, and are `count` frames into the same turn of the same source.
 spec fn are_in_step(a: SlowStage, b: SlowStage, number: SourceNumber, count: Int) -> Bool {
   identical(
@@ -24,6 +31,8 @@ spec fn are_in_step(a: SlowStage, b: SlowStage, number: SourceNumber, count: Int
     and a.meter.window.length() <= a.word_meter.window.length() <= count + a.stale_frames
     and have_heard_alike(a.meter, b.meter, count)
     and have_heard_alike(a.word_meter, b.word_meter, count)
+    and a.lull_frames <= a.word_meter.window.length()
+    and are_near_lull_alike(a, b, count)
 }
 
 // Gives both stages the turn's next frame.
@@ -47,10 +56,12 @@ fn step_both(
   spec is_steered = a.stale_frames == 0
   _ = a.step(frame)
   _ = b.step(frame)
+  prove are_near_lull_alike(a, b, count + 1)
   prove if is_steered {
     identical(a.meter.power(), b.meter.power())
       and identical(a.word_meter.power(), b.word_meter.power())
       and a.meter.is_over(a.silence) == b.meter.is_over(b.silence)
+      and a.frames_to_lull == b.frames_to_lull
   }
 }
 
