@@ -60,10 +60,9 @@
 - Lulls and pauses aren't part of the average level. A frame that's silent by its own samples, but
   is in no lull and has a 20 ms level over the threshold, holds the gain and counts toward dead air.
   Yet a source learns from it, and spends pause time on it, as on any sound.
-- A burst counts toward the average as at most 9 dB over it, so a knock doesn't duck what follows,
-  unless it's in the first 300 ms of sound that a source learns from. So the average climbs by at
-  most 30 dB in each `average_ms`, and short, sparse hits over a quiet bed can come out over the
-  target.
+- Once a source has learned from `average_ms` of sound, its average climbs by at most 30 dB in each
+  `average_ms`, since bursts are limited. So short, sparse hits over a quiet bed can come out over
+  the target.
 - The fast gain stays down for 25 ms after a peak, or for up to twice that plus the lookahead if a
   higher one came just before. It may recover during silence.
 - The output has no leading padding. The first pushes write fewer frames, until the delay has

@@ -48,14 +48,20 @@ The limit is that level is all that the rule has to go on:
 - **A level that sinks slowly takes the average with it,** and is never 15 dB under it. So the gain
   rises against a song that fades out, and stays up in the pause after it, unless the song is cued
   as measured or its fade is held.
-- **A knock is taken for the program if it's the very first sound that a source learns from,** and a
-  quiet guest then takes about 8 s longer to come up.
+- **A knock is taken for the program if it's in the first 150 ms or so that a source learns from,**
+  and a quiet guest then takes 6 to 9 s longer to come up.
 
 ## Knocks
 
-The fast stage catches a knock on the microphone. The slow gain dips for it too, and then comes
-back. At the default rates, a guest who's on target and knocks for 100 ms every 2 s is back within
-3 dB before each knock, with any average.
+The fast stage catches a knock on the microphone. **The slow gain dips for it too, and then comes
+back.** A burst counts toward the average as at most 9 dB over it, so the dip depends mostly on how
+long the knock is, and on how much sound the source has learned from. By default, a loud knock of
+100 ms ducks what follows by 2.1 dB. In a source's first 1.5 s of sound it's worse: 4.7 dB at
+400 ms, and more before that. Those start again after a fresh cue or dead air.
+
+At the default rates, a guest who's on target and knocks for 100 ms every 2 s is back within 3 dB
+before each knock, with any average. A short average with a faster fall rate dips further, by
+nearly 12 dB for one such knock at the extremes.
 
 **If `average_ms` is under 1,500, the average over 1.5 s still judges pauses and bursts.** So the
 gain holds in just the pauses that it does by default, and a burst counts as at most 9 dB over that

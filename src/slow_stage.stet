@@ -42,7 +42,7 @@ type Average { span: Size, count: Size = 0, value: F64 = 0.0 }
   claim @span > 0 and 0.0 <= @value <= 2.0 * max_power
 
 // A value counts as at most this many times the average. A knock on the microphone is the fast
-// stage's job, and would otherwise duck the program for seconds.
+// stage's job, and would otherwise duck the program much further.
 const max_surge = 8.0
 
 fn Average.limit_surge(self, value: F64) -> F64 {

@@ -117,7 +117,7 @@ test "pauses can be turned off" {
   expect stage.hear(-30.0, 1) > -6.0
 }
 
-test "a knock doesn't duck the program after it" {
+test "the gain is back within 1 dB a second after a knock of 50 ms" {
   var stage = SlowStage.new(usual)
   before = stage.hear(-30.0, 10)
   for _ in 0..rate / 20 { _ = stage.step(Frame { left: 32_767, right: 32_767 }) }

@@ -1,5 +1,5 @@
 import ../src/settings { Settings, default_settings }
-import ./shows { Call, broadcast, db_at, second, sound, stays_exactly_at }
+import ./shows { Call, broadcast, db_at, decibels, second, sound, stays_exactly_at }
 
 const usual = default_settings(second)
 
@@ -20,6 +20,21 @@ test "a guest comes back after each knock of 50 ms" {
 
 test "a guest comes back after each knock of 100 ms" {
   expect_guest_comes_back(each(10, 100, 200, 1500), 100, 3.0)
+}
+
+fn lowest_db_after_knock(settings: Settings, talk_ms: Size) -> F64 {
+  out = broadcast(settings, [sound(talk_ms, 4125), sound(100, 32_767), sound(10_000, 4125)])
+  decibels(out.gains.map(gain => gain.slow).min() else panic("no gains"))
+}
+
+test "a knock ducks what follows, and further if the source has heard little" {
+  (talk_ms, db) = each((400, -4.7), (1500, -2.1), (10_000, -2.1))
+  expect lowest_db_after_knock(usual, talk_ms).is_near(db, 0.1)
+}
+
+test "a knock ducks by under 12 dB with the shortest average and the fastest fall" {
+  settings = Settings { ..usual, average_ms: 1, fall_db_per_second: 1000.0 }
+  expect -12.0 < lowest_db_after_knock(settings, 10_000) < -11.0
 }
 
 test "a short average holds the gain in the pause that a word dies away into" {
