@@ -1,9 +1,10 @@
 # Notes
 
 ## Open questions
-- Should a slow gain that's under 0 dB rise during dead air? The ticket says that it returns to
-  0 dB, but SPEC.md says that it never rises during silence (rule 3). For now rule 3 wins. The
-  source is forgotten on time, and the changeover waits for sound before it rises, as after a cue.
+- Should long or frequent knocks keep turning a guest down? Loud ones of 50 ms twice a second take a
+  guest down by about 27 dB on the default average, and shorter averages do much the same. Rule 16
+  would stop that, but an average of 1,500 ms or more has to keep its gains (rule 18). For now
+  they're a loud program, as a song's beats are, and README.md gives that as a limit.
 
 ## Rules that must always hold
 1. No output sample exceeds the ceiling, whatever the cues.
@@ -34,6 +35,8 @@
     says how long or frequent they have to be to count as a loud program instead.
 17. A source learns nothing in a lull, as README.md defines one, and spends none of its pause time
     there.
+18. With an average of 1,500 ms or more, the rules for lulls and short averages have no effect on
+    audio that has no lull.
 
 ## Other rules
 - Samples are signed and 16 bits wide.

@@ -29,16 +29,19 @@ stream as pushed, across cues and flushes. So a tick on a silent line spends onl
 pause, and quiet speech still counts as its wave crosses zero. Noise that's half lulls is held for
 twice the pause time.
 
-So about 4 s after a loud song, a quiet guest is judged by their own words. They're brought up about
-as promptly as a steady sound, and their own pauses still hold the gain. One word at the usual level
-earns a whole new pause, as long as the noise is still 15 dB under the average.
+So about 4 s after a loud song, a quiet guest is judged by their own words. From then on they're
+brought up about as promptly as a steady sound, and their own pauses still hold the gain. One word
+at the usual level earns a whole new pause, as long as the noise is still 15 dB under the average.
 
 The limit is that level is all that the rule has to go on:
 
 - **Speech that's 15 dB under its own loudest word can be taken for a pause.** The gain rises only
   during the rest, so a guest with long gaps or a very wide range comes up more slowly. A short
-  stress counts for less, and one of 50 ms can be 20 dB over the rest without slowing anything. But
-  a guest who follows a song, and has a loud knock in every 4 s, isn't brought up at all.
+  stress counts for less, so a lone one of 50 ms makes a word that's about 6 dB softer. But a guest
+  who follows a song, and has a loud knock in every 4 s, isn't brought up at all.
+- **Stressed speech can start later than a steady sound of the same level.** After a song, what's
+  between the stresses can be a pause where the steady sound isn't. A guest with two stresses of
+  50 ms in each second, 20 dB over the rest, can be 4 dB behind after 8 s.
 - **Noise that's within 15 dB of every recent word is taken for the program,** and turned up. So two
   pauses count as one long one if the word between them is too soft or too short to stand 15 dB over
   the noise.
@@ -192,6 +195,15 @@ source stays on the air with no 200 ms wait, and the other sources are left alon
   frame of a measured item, a hold or a source's 200 ms wait, and those frames don't count.
 - A flush, a refused cue and a cue that changes nothing all leave the count alone.
 
+## Settings that backfire
+
+- **Dead air with a slow changeover.** With a changeover rate of 1, a song after a quiet guest and
+  dead air is still 13 dB over the target after 5 s. With dead air off, it's on target by then.
+- **A short `dead_air_ms` on a gated microphone.** With 1,000, each longer gap is dead air, so a
+  quiet guest starts each phrase at 0 dB, and never reaches the target.
+- **A very short average with a fast rise.** With `average_ms` of 1 and a rise rate of 1,000, the
+  gain rises 9 dB before a pause is recognized, and stays there through the pause.
+
 ## What's proved
 
 Of `push` and `flush`, for all audio, settings, cues and chunk sizes, over a leveler's whole life:
@@ -282,8 +294,8 @@ faded out and stayed down, would meet them. So these rest on tests:
 - That with `average_ms` of 1,500 or more, audio with no lull gets exactly the output and the record
   that were pinned before lulls and short averages had rules of their own.
 - That a whole stream with no dead air has the same output and record with the setting on or off.
-- That uneven speech is brought up about as promptly as a steady sound. The tests draw stresses,
-  gaps, pauses and pause times at random.
+- That uneven speech is brought up about as promptly as a steady sound, if both start out as a
+  pause. The tests draw stresses of up to 14 dB, gaps, pauses and pause times at random.
 - That the fast stage leaves quiet audio alone, stays down after a peak, recovers in the release
   time, and doesn't distort bass. Each frame of a recovery is compared with the exact curve, on
   drawn settings.

@@ -166,6 +166,13 @@ test "a steady quiet sound after a song is held for a pause, and is on target af
   for start in 26..=68 { expect out.is_on_target(start) }
 }
 
+test "sharp stresses can leave a guest behind a steady sound of the same level" {
+  stressed = level(usual, song() + looped(square(50, 7000) + square(450, 700), 8))
+  steady = level(usual, song() + square(8000, 2311))
+  expect stressed.slow_db_at(18_000).is_near(0.5, 0.1)
+  expect steady.slow_db_at(18_000).is_near(4.55, 0.1)
+}
+
 test "pauses hold the gain with only one word between them" {
   pauses = looped(square(3000, 260) + square(300, 2067), 33)
   out = level(default_settings(second), square(10_000, 2067) + pauses)
@@ -307,6 +314,13 @@ test "a pause holds the gain with a short average" {
   show = square(5000, 4125) + dying_away(dying_ms, 4125, 412) + square(3500, 412)
   out = level(Settings { ..usual, average_ms }, show)
   expect out.slow_db_at(8500 + dying_ms) == out.slow_db_at(5020 + dying_ms)
+}
+
+test "with the shortest average and the fastest rise, the gain is up before a pause is recognized" {
+  settings = Settings { ..usual, average_ms: 1, rise_db_per_second: 1000.0 }
+  out = level(settings, square(10_000, 4125) + square(3000, 260))
+  expect out.slow_db_at(10_020).is_near(9.4, 0.1)
+  expect out.slow_db_at(13_000) == out.slow_db_at(10_020)
 }
 
 // Checks each frame's slow gain against every earlier one's, so that a small excess adds up. The

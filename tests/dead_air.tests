@@ -31,6 +31,21 @@ test "by default, the guest's gain outlasts the silence" {
   expect stays_exactly_at(out, 10_000, 18_000, 12.0) and db_at(out, 19_000).is_near(6.0, 0.1)
 }
 
+test "with a slow changeover, dead air leaves the song far over the target" {
+  (dead_air_ms, db) = each((5000, 4.0), (0, -8.8))
+  settings = Settings { ..off, dead_air_ms, changeover_db_per_second: 1.0 }
+  expect db_at(broadcast(settings, guest_then_song()), 23_000).is_near(db, 0.1)
+}
+
+test "with a short dead air time, a guest on a gated microphone starts each phrase at 0 dB" {
+  var calls = List<Call>()
+  for _ in 0..10 { calls += [sound(1000, 1040), sound(1200, 30)] }
+  out = broadcast(Settings { ..off, dead_air_ms: 1000 }, calls)
+  for start in 2200..22_000 by 2200 {
+    expect db_at(out, start) == 0.0 and db_at(out, start + 1000).is_near(3.0, 0.1)
+  }
+}
+
 test "one frame decides whether a silence is dead air" {
   // The first frame of the last part is still silent by its 20 ms level.
   short = [sound(10_000, 1040), silent_frames(39_998), sound(5000, 1040)]
