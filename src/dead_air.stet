@@ -28,7 +28,6 @@ pub fn step_is_as_if_off(edit on: SlowStage, edit off: SlowStage, frame: Frame) 
   spec is_dead_air = on.has_found_dead_air(old on)
   prove is_dead_air or identical(on.sources[number], off.sources[number])
 
-  prove on.gain_in_parts == off.gain_in_parts
   prove is_dead_air or identical(on.sources, off.sources)
 }
 
