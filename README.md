@@ -60,7 +60,7 @@ The fast stage catches a knock on the microphone. **The slow gain dips for it to
 back.** A burst counts toward the average as at most 9 dB over it, so the dip depends mostly on how
 long the knock is, and on how much sound the source has learned from. By default, a loud knock of
 100 ms ducks what follows by 2.1 dB. In a source's first 1.5 s of sound it's worse: 4.7 dB at
-400 ms, and more before that. Those start again after a fresh cue or dead air.
+400 ms, and more before that. A fresh cue or dead air starts that time again.
 
 At the default rates, a guest who's on target and knocks for 100 ms every 2 s is back within 3 dB
 before each knock, with any average. A short average with a faster fall rate dips further, by
@@ -72,11 +72,12 @@ average, however short yours is. The rule has two limits:
 
 - **A real rise in level starts out like a knock.** A short average follows its first 9 dB at its
   own pace, and the rest at about 20 dB a second. A pause that comes before the 1.5 s average has
-  caught up can be missed. Noise that's 16 dB under a much louder passage is turned up if that
-  passage lasted 2 s, and held if it lasted 3 s.
-- **Long or frequent knocks are a loud program, with any average.** If they lift the 1.5 s average
-  15 dB over the guest, the guest is a pause between them, and is turned down for as long as they go
-  on. Loud knocks of 50 ms twice a second do that, and so do ones of 500 ms every 4 s.
+  caught up can be missed. After a rise of 21 dB, noise that's 16 dB under the new level is turned
+  up if it comes 2 s later, and held if it comes 3 s later.
+- **Long or frequent knocks are a loud program, with any average.** Loud ones of 100 ms in each
+  second keep a guest 10 dB down by default. If they lift the 1.5 s average 15 dB over the guest,
+  the guest is a pause between them, and the gain sinks until the knocks are near the target. Loud
+  knocks of 50 ms twice a second do that, and so do ones of 500 ms every 4 s.
 
 ## Try it
 

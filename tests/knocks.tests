@@ -22,6 +22,23 @@ test "a guest comes back after each knock of 100 ms" {
   expect_guest_comes_back(each(10, 100, 200, 1500), 100, 3.0)
 }
 
+test "long or frequent knocks are a loud program" {
+  (average_ms, knock_ms, every_ms, db) = each(
+    (1500, 100, 1000, 1.6),
+    (1500, 50, 500, -15.4),
+    (100, 50, 500, -16.0),
+    (100, 500, 4000, -17.1),
+  )
+
+  var calls: List<Call> = [sound(10_000, 1040)]
+  for _ in 0..100 {
+    calls += [sound(knock_ms, 30_000), sound(every_ms - knock_ms, 1040)]
+  }
+
+  out = broadcast(Settings { ..usual, average_ms }, calls)
+  expect db_at(out, 10_000 + 100 * every_ms).is_near(db, 0.1)
+}
+
 fn lowest_db_after_knock(settings: Settings, talk_ms: Size) -> F64 {
   out = broadcast(settings, [sound(talk_ms, 4125), sound(100, 32_767), sound(10_000, 4125)])
   decibels(out.gains.map(gain => gain.slow).min() else panic("no gains"))
