@@ -1,42 +1,30 @@
 # Notes
 
-## Open questions
-- Should long or frequent knocks keep turning a guest down? Loud ones of 50 ms twice a second take a
-  guest down by about 27 dB on the default average, and shorter averages do much the same. Rule 16
-  would stop that, but an average of 1,500 ms or more has to keep its gains (rule 18). For now
-  they're a loud program, as a song's beats are, and README.md gives that as a limit.
-
 ## Rules that must always hold
-1. No output sample exceeds the ceiling, whatever the cues.
+1. No output sample exceeds the ceiling.
 2. Both channels always get the same gain, and it's the gain in the record.
-3. The slow stage never raises its gain during silence, whatever the cues.
+3. The slow stage never raises its gain during silence.
 4. After the flush, exactly as many samples have come out as went in, in the same order.
 5. The gain eases down ahead of a peak. It never jumps down in the course of a stream.
-6. A live source that's too loud or too quiet is steered to the target, unless it's held.
+6. The slow gain never moves faster than the rate in force. That's the changeover rate during a
+   changeover, and the rise or fall rate otherwise.
 7. No audio and no cue can crash or stall the daemon, or allocate memory.
-8. On the source that's being steered, a quieter program that goes on past the pause time is steered
-   to the target, though its level is uneven, and no faster than the rise rate.
+8. A live source that's too loud or too quiet is steered to the target, unless it's held. That
+   includes a quieter program that goes on past the pause time, though its level is uneven.
 9. On the source that's being steered, background noise isn't pumped up in a pause that's no longer
-   than the pause time. README.md says how a pause is told from a quieter program, and its limits
-   apply to this rule and the one before. Noise that follows dead air isn't a pause, since the
-   source is fresh.
-10. Once its changeover is done, a source's slow gain doesn't depend on what played between its
-    turns.
-11. Once its changeover is done, a measured or held item's slow gain doesn't move until the next
+   than the pause time. A lull spends none of that time, and a source learns nothing in one. Noise
+   that follows dead air isn't a pause, since the source is fresh.
+10. Knocks don't keep turning down a guest who was on target, however short the average, unless
+    they're long or frequent enough to be a loud program.
+11. Once its changeover is done, a source's slow gain doesn't depend on what played between its
+    turns, or on anything that it learned before its dead air.
+12. Once its changeover is done, a measured or held item's slow gain doesn't move until the next
     cue, whatever the audio does.
-12. The slow gain never moves faster than the rate in force. That's the changeover rate during a
-    changeover, and the rise or fall rate otherwise.
 13. A cue that's refused changes nothing, and no cue changes a frame that's already been pushed.
-14. With `dead_air_ms` off, or with no dead air, the setting has no effect on the output or the
-    record.
-15. Nothing that a source learned before its dead air affects how it's steered afterward. Only the
-    changeover, which starts from wherever the slow gain was, can differ.
-16. Knocks don't keep turning down a guest who was on target, however short the average. README.md
-    says how long or frequent they have to be to count as a loud program instead.
-17. A source learns nothing in a lull, as README.md defines one, and spends none of its pause time
-    there.
-18. With an average of 1,500 ms or more, the rules for lulls and short averages have no effect on
-    audio that has no lull.
+14. Until there's dead air, `dead_air_ms` has no effect on the output or the record.
+
+README.md says how a pause is told from a quieter program, and knocks from a loud one. The limits
+that it gives apply to rules 8 to 10.
 
 ## Other rules
 - Samples are signed and 16 bits wide.
