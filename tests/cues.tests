@@ -1,3 +1,4 @@
+import ../src/audio { unity }
 import ../src/settings { Settings, default_settings }
 import ./cue_model { CueModel, Event }
 import ./drawn { Dials }
@@ -142,6 +143,12 @@ test "a source is steered from exactly 200 ms after the cue that put it on the a
 test "cueing a source again while it waits doesn't make it wait longer" {
   expect broadcast(usual, [:live(3), sound(100, 1040), :live(3), sound(500, 1040)])
     == broadcast(usual, [:live(3), sound(600, 1040)])
+}
+
+test "cueing another source and coming straight back starts the wait again" {
+  out = broadcast(usual, [:live(3), sound(100, 1040), :live(1), :live(3), sound(1200, 1040)])
+  expect out.gains.find_where(gain => gain.slow != unity) == 2400
+  expect out.gains[2400].slow > unity and db_at(out, 1300).is_near(3.0, 0.1)
 }
 
 test "a source is steered while its changeover is still under way" {

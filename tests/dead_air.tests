@@ -2,7 +2,7 @@ import ../leveler { Leveler }
 import ../src/settings { Settings, default_settings }
 import ./drawn
 import ./shows {
-  Call, broadcast, db_at, second, slow_gains, sound, square, stays_exactly_at, stays_near,
+  Call, broadcast, crackle, db_at, second, slow_gains, sound, square, stays_exactly_at, stays_near,
 }
 
 const off = default_settings(second)
@@ -73,6 +73,14 @@ test "a short sound starts the count again" {
     sound(2000, 1040),
   ]
   expect broadcast(usual, calls) == broadcast(off, calls)
+}
+
+test "ticks break a silence only if they lift its 20 ms level over the threshold" {
+  faint = broadcast(usual, [sound(10_000, 1040), crackle(8000, 1200)])
+  expect stays_near(faint, 10_000, 15_000, 12.0) and stays_near(faint, 15_050, 18_000, 0.0)
+
+  louder = broadcast(usual, [sound(10_000, 1040), crackle(8000, 1400)])
+  expect stays_near(louder, 10_000, 18_000, 12.0)
 }
 
 test "a noisy pause is never dead air" {

@@ -49,6 +49,21 @@ test "a knock ducks what follows, and further if the source has heard little" {
   expect lowest_db_after_knock(usual, talk_ms).is_near(db, 0.1)
 }
 
+test "a fresh cue makes a knock duck further, since the source has heard little again" {
+  (cue, db) = each((Call.fresh(0), -4.75), (Call.live(0), -2.1))
+  calls = [sound(10_000, 4125), cue, sound(600, 4125), sound(100, 32_767), sound(10_000, 4125)]
+  lowest = broadcast(usual, calls).gains.map(gain => gain.slow).min() else panic("no gains")
+  expect decibels(lowest).is_near(db, 0.1)
+}
+
+test "a knock that opens the stream is taken for the program, so a guest comes up later" {
+  (opening, ms) = each((sound(50, 32_767), 10_800), (sound(50, 1040), 3000))
+  out = broadcast(usual, [opening, sound(20_000, 1040)])
+  up_at = out.gains.find_where(gain => decibels(gain.slow) >= 9.0) else panic("never up")
+  expect (ms - 100) * second / 1000 <= up_at <= (ms + 100) * second / 1000
+  expect db_at(out, 20_050).is_near(12.0, 0.1)
+}
+
 test "a knock ducks by under 12 dB with the shortest average and the fastest fall" {
   settings = Settings { ..usual, average_ms: 1, fall_db_per_second: 1000.0 }
   expect -12.0 < lowest_db_after_knock(settings, 10_000) < -11.0

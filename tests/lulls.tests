@@ -1,19 +1,8 @@
 import ../src/audio { Frame }
 import ../src/settings { Settings, default_settings }
-import ./shows { Call, broadcast, db_at, second, sound, square, stays_near }
+import ./shows { Call, broadcast, crackle, db_at, second, sound, sputter, stays_near }
 
 const usual = default_settings(second)
-
-// Repeats `quiet` frames that are under the silence threshold, and then `loud` frames of `size`.
-fn sputter(ms: Size, quiet: Size, loud: Size, size: i16) -> Call {
-  wave = square(ms, 1)
-  :push(List.filled_by(wave.size, i => {
-    sample = wave[i].left * if i % (quiet + loud) < quiet { 30 } else { size }
-    Frame { left: sample, right: sample }
-  }))
-}
-
-fn crackle(ms: Size, tick: i16) -> Call { sputter(ms, 799, 1, tick) }
 
 test "crackle doesn't use up the pause that follows it" {
   out = broadcast(usual, [sound(10_000, 2067), crackle(20_000, each(1400, 3000)), sound(3000, 260)])

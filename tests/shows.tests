@@ -22,6 +22,17 @@ pub type Call = push(List<Frame>) | flush | measured(F64) | live(Int) | fresh(In
 
 pub fn sound(ms: Size, size: i16) -> Call { :push(square(ms, size)) }
 
+// Repeats `quiet` frames that are under the silence threshold, and then `loud` frames of `size`.
+pub fn sputter(ms: Size, quiet: Size, loud: Size, size: i16) -> Call {
+  wave = square(ms, 1)
+  :push(List.filled_by(wave.size, i => {
+    sample = wave[i].left * if i % (quiet + loud) < quiet { 30 } else { size }
+    Frame { left: sample, right: sample }
+  }))
+}
+
+pub fn crackle(ms: Size, tick: i16) -> Call { sputter(ms, 799, 1, tick) }
+
 // All that came out, and the position of each cue that was refused.
 pub data Broadcast { frames: List<Frame>, gains: List<AppliedGain>, refused: List<Int> }
 
