@@ -3,6 +3,7 @@
 part dead_air, turns
 
 import ./audio { Amplitude, Frame, Gain, full_scale, unity }
+import ./gain_rates { GainInParts, Rates, is_rate_of, parts, rate_of, toward }
 import ./meter { Meter, max_power }
 import ./recent_peak { Reading, RecentPeak, have_aged }
 import ./settings { Settings, amplitude_of, factor_of, is_amplitude_of }
@@ -12,28 +13,6 @@ const meter_ms = 20
 
 // Quiet speech dips under the silence threshold at each zero crossing, but not for this long.
 const lull_ms = 1
-
-// One frame's change can be far less than a Gain's smallest step, so each step is cut into this
-// many parts.
-const parts = 1 << 30
-
-// How much of itself the gain may change by in one frame, where `parts` is all of it.
-type Rate = Int where 0 <= it <= parts
-
-type Rates { rise: Rate, fall: Rate }
-
-type GainInParts = Int where 0 <= it <= audio.max_gain * parts
-
-// Says that one frame's move from one gain to another is no faster than these rates.
-spec fn Rates.allow(self, from: GainInParts, to: GainInParts) -> Bool {
-  -(from / parts) * @fall <= to - from <= (from / parts) * @rise
-}
-
-// Returns the gain that's one frame further from `from` toward `to`.
-fn toward(from: GainInParts, to: GainInParts, rates: Rates) -> GainInParts {
-  gain = from / parts
-  from + (to - from).clamp(-gain * rates.fall, gain * rates.rise)
-}
 
 // The mean of all the values so far, until there are `span` of them. After that, old ones fade
 // away. So the start of a stream isn't judged against a made-up past.
@@ -234,10 +213,6 @@ spec fn is_gain_of(gain: Gain, db: F64) -> Bool {
   (F64(unity) * 10.0.pow(db / 20.0)).round().to_int() == gain
 }
 
-spec fn is_rate_of(rate: Rate, db_per_frame: F64) -> Bool {
-  F64(rate) == (F64(parts) * (10.0.pow(db_per_frame / 20.0) - 1.0).abs()).floor()
-}
-
 pub fn SlowStage.new(settings: Settings) -> SlowStage {
   require settings.problem() is none
 
@@ -274,14 +249,6 @@ fn gain_of(db: F64, low: Gain, high: Gain) -> Gain {
   claim is_gain_of(result, db)
 
   (F64(unity) * factor_of(db)).round().to_int(low, high) else panic("a gain is out of range")
-}
-
-// Rounds down, so that the gain never moves faster than it was told to.
-fn rate_of(db_per_second: F64, sample_rate: Int) -> Rate {
-  claim is_rate_of(result, db_per_second / F64(sample_rate))
-
-  change = (factor_of(db_per_second / F64(sample_rate)) - 1.0).abs()
-  (F64(parts) * change).floor().to_int(1, parts) else panic("a rate is out of range")
 }
 
 pub fn SlowStage.gain(self) -> Gain { @gain_in_parts / parts }
