@@ -3,9 +3,11 @@
 part dead_air, turns
 
 import ./audio { Amplitude, Frame, Gain, full_scale, unity }
+import ./average { Average }
 import ./gain_rates { GainInParts, Rates, is_rate_of, parts, rate_of, toward }
 import ./meter { Meter, max_power }
-import ./recent_peak { Reading, RecentPeak, have_aged }
+import ./pause { PauseDetector }
+import ./recent_peak { Reading, have_aged }
 import ./settings { Settings, amplitude_of, factor_of, is_amplitude_of }
 
 // Long enough to cover a cycle of mains hum, and short enough to see the gaps between words.
@@ -14,38 +16,6 @@ const meter_ms = 20
 // Quiet speech dips under the silence threshold at each zero crossing, but not for this long.
 const lull_ms = 1
 
-// The mean of all the values so far, until there are `span` of them. After that, old ones fade
-// away. So the start of a stream isn't judged against a made-up past.
-type Average { span: Size, count: Size = 0, value: F64 = 0.0 }
-  // It's never infinite or NaN, which no later audio could mend.
-  claim @span > 0 and 0.0 <= @value <= 2.0 * max_power
-
-// A value counts as at most this many times the average. A knock on the microphone is the fast
-// stage's job, and would otherwise duck the program much further.
-const max_surge = 8.0
-
-fn Average.limit_surge(self, value: F64) -> F64 {
-  if @count == 0 { value } else { min(value, @value * max_surge) }
-}
-
-fn Average.add(edit self, value: F64) {
-  proved require 0.0 <= value <= max_power
-
-  counted = @limit_surge(value)
-  if @count < @span { @count += 1 }
-  gap = counted - @value
-  change = gap / F64(@count)
-
-  // Even with rounding, the average moves toward the value and doesn't pass it by much.
-  prove F64(@count) >= 1.0
-  prove if gap >= 0.0 { 0.0 <= change <= gap }
-  prove if gap < 0.0 { gap <= change <= 0.0 }
-  @value += change
-}
-
-// A pause has at most this share of the program's power, which is 15 dB under it.
-const pause_share = 0.0316
-
 // Short enough for one word to fill, and long enough to even out a sharply stressed syllable.
 const word_ms = 200
 
@@ -53,40 +23,6 @@ const word_ms = 200
 // that. It also follows a knock up, so the program after it is. One of this length does neither, so
 // it judges pauses and bursts for any that's shorter.
 const steady_average_ms = 1500
-
-// Tells a pause from a quieter program. Both are far under the average, but a pause is also far
-// under a recent word. Once the louder words are a pause time old, a quieter program is judged by
-// its own words, so it's steered while its own pauses still hold.
-type PauseDetector { loudest_word: RecentPeak }
-
-// Counts a frame that isn't silent, and returns whether it's part of a pause.
-fn PauseDetector.step(edit self, power: F64, word_power: F64, average_power: F64) -> Bool {
-  proved require power >= 0.0 and word_power >= 0.0
-
-  claim every word in (old @loudest_word).readings {
-    if word.age <= @loudest_word.span
-        and power <= word.power * 0.0316
-        and power <= average_power * 0.0316 {
-      result
-    }
-  }
-
-  claim have_aged(
-    (old @loudest_word).readings
-      + [Reading { power: min(word_power, power), age: 0, slots_ago: 0 }],
-    @loudest_word.readings,
-    if power > average_power * 0.0316 { 0 } else { 1 },
-  )
-
-  // A word's meter lags, and would otherwise carry the word on into the pause after it.
-  @loudest_word.add(min(word_power, power))
-  if power > average_power * pause_share { return false }
-
-  // Words age only during a drop, so a sentence that trails off still gets a whole pause.
-  is_pause = power <= @loudest_word.power * pause_share
-  @loudest_word.tick()
-  is_pause
-}
 
 const source_count = 16
 
@@ -104,17 +40,17 @@ fn Source.new(settings: Settings) -> Source {
   require settings.problem() is none
 
   Source {
-    power: Average { span: settings.frames_in(settings.average_ms) },
-    steady_power: Average { span: settings.frames_in(steady_average_ms) },
-    pause: PauseDetector { loudest_word: RecentPeak.new(settings.frames_in(settings.pause_ms)) },
+    power: Average.new(settings.frames_in(settings.average_ms)),
+    steady_power: Average.new(settings.frames_in(steady_average_ms)),
+    pause: PauseDetector.new(settings.frames_in(settings.pause_ms)),
   }
 }
 
 // Makes it as it was when it was new, without allocating.
 fn Source.freshen(edit self) {
-  @power = Average { span: @power.span }
-  @steady_power = Average { span: @steady_power.span }
-  @pause.loudest_word.clear()
+  @power.clear()
+  @steady_power.clear()
+  @pause.clear()
   @gain_in_parts = unity * parts
 }
 
@@ -137,8 +73,8 @@ fn Source.learn(edit self, power: F64, word_power: F64) -> Bool {
 
 spec fn Source.is_new(self) -> Bool {
   @gain_in_parts == unity * parts
-    and (@power.count, @steady_power.count) == (0, 0)
-    and identical((@power.value, @steady_power.value), (0.0, 0.0))
+    and @power.is_clear()
+    and @steady_power.is_clear()
     and @pause.loudest_word.is_clear()
 }
 
