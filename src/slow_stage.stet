@@ -3,11 +3,9 @@
 part dead_air, turns
 
 import ./audio { Amplitude, Frame, Gain, full_scale, unity }
-import ./average { Average }
 import ./gain_rates { GainInParts, Rates, is_rate_of, parts, rate_of, toward }
-import ./meter { Meter, max_power }
-import ./pause { PauseDetector }
-import ./recent_peak { Reading, have_aged }
+import ./live_source { Source }
+import ./meter { Meter }
 import ./settings { Settings, amplitude_of, factor_of, is_amplitude_of }
 
 // Long enough to cover a cycle of mains hum, and short enough to see the gaps between words.
@@ -19,75 +17,9 @@ const lull_ms = 1
 // Short enough for one word to fill, and long enough to even out a sharply stressed syllable.
 const word_ms = 200
 
-// A short average follows a word down as it dies away, so the pause after it is never far under
-// that. It also follows a knock up, so the program after it is. One of this length does neither, so
-// it judges pauses and bursts for any that's shorter.
-const steady_average_ms = 1500
-
 const source_count = 16
 
 pub type SourceNumber = Int where 0 <= it < source_count
-
-// What's been learned about a live program, and the gain that it's been steered to.
-type Source {
-  power: Average,
-  steady_power: Average,
-  pause: PauseDetector,
-  gain_in_parts: GainInParts = unity * parts,
-}
-
-fn Source.new(settings: Settings) -> Source {
-  require settings.problem() is none
-
-  Source {
-    power: Average.new(settings.frames_in(settings.average_ms)),
-    steady_power: Average.new(settings.frames_in(steady_average_ms)),
-    pause: PauseDetector.new(settings.frames_in(settings.pause_ms)),
-  }
-}
-
-// Makes it as it was when it was new, without allocating.
-fn Source.freshen(edit self) {
-  @power.clear()
-  @steady_power.clear()
-  @pause.clear()
-  @gain_in_parts = unity * parts
-}
-
-// Counts a frame that isn't silent, and returns whether it's part of the program and not a pause.
-fn Source.learn(edit self, power: F64, word_power: F64) -> Bool {
-  proved require 0.0 <= power <= max_power, word_power >= 0.0
-
-  // However far a knock has taken a short average, that can't make the program pass for a pause.
-  claim if @power.span < @steady_power.span and power > (old @steady_power).value * 0.0316 {
-    result
-  }
-
-  is_short = @power.span < @steady_power.span
-  average = if is_short { @steady_power.value } else { max(@power.value, @steady_power.value) }
-  if @pause.step(power, word_power, average) { return false }
-  @power.add(if is_short { @steady_power.limit_surge(power) } else { power })
-  @steady_power.add(power)
-  true
-}
-
-spec fn Source.is_new(self) -> Bool {
-  @gain_in_parts == unity * parts
-    and @power.is_clear()
-    and @steady_power.is_clear()
-    and @pause.loudest_word.is_clear()
-}
-
-spec fn Source.follows(self, settings: Settings) -> Bool {
-  @power.span == settings.sample_rate * settings.average_ms / 1000
-    and @steady_power.span == settings.sample_rate * 1500 / 1000
-    and @pause.loudest_word.span == settings.sample_rate * settings.pause_ms / 1000
-}
-
-// There's a word for each frame that's in no lull, and whose last 20 ms weren't silent. Its power
-// is that of the last 200 ms or the last 20, whichever is less. Its age counts such frames that
-// were far under the average, from then on.
-spec fn Source.words(self) -> [Reading] { @pause.loudest_word.readings }
 
 // The gain either follows a live source, or makes for the fixed gain of a measured or held item.
 type Mode = live(SourceNumber) | fixed(GainInParts)
@@ -393,33 +325,6 @@ pub spec fn SlowStage.has_lived(self, past: History) -> Bool {
     }
 }
 
-// Says that the level of the last 20 ms is 15 dB or more under this power.
-spec fn SlowStage.is_far_under(self, power: F64) -> Bool { @meter.power() <= power * 0.0316 }
-
-// Says that a source has gone from `was` to `now` by the rules, on a frame that the meters have
-// just heard and don't take for silence, and that's in no lull.
-spec fn SlowStage.has_steered(self, was: Source, now: Source) -> Bool {
-  average = if was.power.span < was.steady_power.span {
-    was.steady_power.value
-  } else {
-    max(was.power.value, was.steady_power.value)
-  }
-
-  latest = Reading { power: min(@word_meter.power(), @meter.power()), age: 0, slots_ago: 0 }
-
-  // No word is missed, and words age only during a drop. A pause, as README.md defines one, moves
-  // neither the gain nor the averages.
-  @rates.allow(was.gain_in_parts, now.gain_in_parts)
-    and have_aged(was.words() + [latest], now.words(), if @is_far_under(average) { 1 } else { 0 })
-    and every word in was.words() {
-      if word.age <= was.pause.loudest_word.span
-          and @is_far_under(word.power)
-          and @is_far_under(average) {
-        identical(now, Source { ..was, pause: now.pause })
-      }
-    }
-}
-
 // Returns the gain for the stream's next frame.
 pub fn SlowStage.step(edit self, frame: Frame) -> Gain {
   claim result == @gain() and @min_gain <= result <= @max_gain
@@ -456,7 +361,8 @@ pub fn SlowStage.step(edit self, frame: Frame) -> Gain {
     if (old self).is_steering(number) and @has_found_dead_air(old self) {
       @sources[number].is_new()
     } else if (old self).is_steering(number) and @meter.is_over(@silence) and @frames_to_lull > 0 {
-      @has_steered(was, @sources[number])
+      @sources[number].has_learned(was, @meter.power(), @word_meter.power())
+        and @rates.allow(was.gain_in_parts, @sources[number].gain_in_parts)
     } else {
       identical(@sources[number], was)
     }
@@ -562,8 +468,8 @@ fn SlowStage.steer(edit self, number: SourceNumber) -> Bool {
   rms = source.power.value.sqrt()
   wanted = (F64(unity) * @target_rms / rms).to_int_clamped(@min_gain, @max_gain)
   from = source.gain_in_parts
-  to = toward(from, wanted * parts, @rates)
-  source.gain_in_parts = to
+  source.steer(wanted, @rates)
+  to = source.gain_in_parts
 
   // A source can be steered right past a slow changeover in one frame, and that meets it too.
   has_met = min(from, to) <= @gain_in_parts <= max(from, to)
