@@ -1,6 +1,7 @@
 // The slow stage, which steers the program's average level toward the target, or follows a cue.
 
-part dead_air, turns
+part slow_stage/cues, slow_stage/rules, slow_stage/history
+part slow_stage/turn_proofs, slow_stage/dead_air_proofs
 
 import ./audio { Amplitude, Frame, Gain, full_scale, unity }
 import ./gain_rates { GainInParts, Rates, is_rate_of, parts, rate_of, toward }
@@ -57,30 +58,6 @@ pub type SlowStage {
     @min_gain * parts <= source.gain_in_parts <= @max_gain * parts
   }
 
-// Says that the stage works by these settings. Its formulas are written out again here on purpose,
-// so that a slip in a conversion doesn't change both.
-pub spec fn SlowStage.follows(self, settings: Settings) -> Bool {
-  frames_per_second = F64(settings.sample_rate)
-  is_amplitude_of(@silence, settings.silence_db)
-    and identical(@target_db, settings.target_db)
-    and identical(@target_rms, 32_767.0 * 10.0.pow(settings.target_db / 20.0))
-    and is_gain_of(@min_gain, -settings.max_cut_db)
-    and is_gain_of(@max_gain, settings.max_boost_db)
-    and is_rate_of(@rates.rise, settings.rise_db_per_second / frames_per_second)
-    and is_rate_of(@rates.fall, -settings.fall_db_per_second / frames_per_second)
-    and is_rate_of(@changeover_rates.rise, settings.changeover_db_per_second / frames_per_second)
-    and is_rate_of(@changeover_rates.fall, -settings.changeover_db_per_second / frames_per_second)
-    and @dead_air_frames == settings.sample_rate * settings.dead_air_ms / 1000
-    and @lull_frames == 1 + settings.sample_rate / 1000
-    and @meter.window.length() == settings.sample_rate * 20 / 1000
-    and @word_meter.window.length() == settings.sample_rate * 200 / 1000
-    and every source in @sources { source.follows(settings) }
-}
-
-spec fn is_gain_of(gain: Gain, db: F64) -> Bool {
-  (F64(unity) * 10.0.pow(db / 20.0)).round().to_int() == gain
-}
-
 pub fn SlowStage.new(settings: Settings) -> SlowStage {
   require settings.problem() is none
 
@@ -127,202 +104,6 @@ fn SlowStage.goal(self) -> GainInParts {
     :live(number) => @sources[number].gain_in_parts
     :fixed(gain_in_parts) => gain_in_parts
   }
-}
-
-pub fn SlowStage.cue_measured(edit self, level_db: F64) {
-  wanted = (F64(unity) * factor_of(@target_db - level_db)).round()
-  @mode = :fixed(wanted.to_int_clamped(@min_gain, @max_gain) * parts)
-}
-
-pub fn SlowStage.cue_live(edit self, number: SourceNumber, is_fresh: Bool) {
-  if is_fresh { @sources[number].freshen() }
-  if is_fresh or @mode != :live(number) {
-    @mode = :live(number)
-    @stale_frames = @word_meter.window.length()
-  }
-}
-
-pub fn SlowStage.cue_hold(edit self) { @mode = :fixed(@goal()) }
-
-// Says that all that's changed since `before` is that the goal is now a measured item's gain.
-pub spec fn SlowStage.has_cued_measured(self, before: SlowStage, level_db: F64) -> Bool {
-  wanted = (F64(unity) * 10.0.pow((@target_db - level_db) / 20.0)).round()
-  identical(self, SlowStage { ..before, mode: @mode })
-    and @mode is :fixed(goal)
-    and goal == wanted.to_int_clamped(@min_gain, @max_gain) * parts
-}
-
-// Says that all that's changed since `before` is that this source is on the air, is new if it was
-// to be fresh, and has 200 ms to wait. If it was on the air and isn't fresh, nothing has changed.
-pub spec fn SlowStage.has_cued_live(self, before: SlowStage, number: Int, is_fresh: Bool) -> Bool {
-  if before.is_live(number) and not is_fresh { return identical(self, before) }
-
-  @is_live(number)
-    and @stale_frames == @word_meter.window.length()
-    and identical(self, SlowStage {
-      ..before,
-      sources: @sources,
-      mode: @mode,
-      stale_frames: @stale_frames,
-    })
-    and every at, source in @sources {
-      if is_fresh and at == number {
-        source.is_new()
-      } else {
-        identical(source, before.sources[at])
-      }
-    }
-}
-
-// Says that all that's changed since `before` is that the goal is now fixed where it was.
-pub spec fn SlowStage.has_cued_hold(self, before: SlowStage) -> Bool {
-  identical(self, SlowStage { ..before, mode: :fixed(before.goal()) })
-}
-
-spec fn SlowStage.is_live(self, number: Int) -> Bool { @mode is :live(on_air) and on_air == number }
-
-pub spec fn SlowStage.is_changing_over(self) -> Bool { @gain_in_parts != @goal() }
-
-// Says that the cue is the same as `before`, and that each source that's off the air has waited.
-pub spec fn SlowStage.has_kept_to_cue(self, before: SlowStage) -> Bool {
-  @mode == before.mode and every number, source in @sources {
-    @is_live(number) or identical(source, before.sources[number])
-  }
-}
-
-// Says that no changeover is under way, nor has been since the stage was `before` and had heard
-// `start` frames, unless a live source has had dead air since. If the item is measured or held,
-// each frame since has had the gain it had then.
-pub spec fn SlowStage.has_stayed_settled(
-  self,
-  before: SlowStage,
-  past: History,
-  start: Int,
-) -> Bool {
-  if @mode is :live(_) and past.dead_air_ends.last() is some(end) and end > start { return true }
-
-  not @is_changing_over()
-    and every at, is_changeover in past.changeovers { at < start or not is_changeover }
-    and if @mode is :fixed(_) {
-      every at, gain in past.gains { at < start or gain == before.gain() }
-    }
-}
-
-// Says that this source will learn from the next frame.
-spec fn SlowStage.is_steering(self, number: Int) -> Bool { @is_live(number) and @stale_frames == 0 }
-
-// Says that the frame which has brought the stage here from `before` completed dead air.
-pub spec fn SlowStage.has_found_dead_air(self, before: SlowStage) -> Bool {
-  before.silent_frames < @dead_air_frames and @silent_frames == @dead_air_frames
-}
-
-// The goal that was in force for that frame. Dead air only changes it from the next one.
-spec fn SlowStage.goal_in_force(self, before: SlowStage) -> Int {
-  if @has_found_dead_air(before) { before.goal() } else { @goal() }
-}
-
-// Says that the frame was part of a changeover: the gain wasn't at its goal, and the goal didn't
-// come to meet it.
-pub spec fn SlowStage.has_changed_over(self, before: SlowStage) -> Bool {
-  before.gain_in_parts < min(before.goal(), @goal_in_force(before))
-    or before.gain_in_parts > max(before.goal(), @goal_in_force(before))
-}
-
-// Says that one frame's gain may follow another's. It's within the limits, and has moved no faster
-// than the rates in force, apart from less than 1 that comes of rounding each gain down.
-pub spec fn SlowStage.may_move(self, from: Int, to: Int, is_changeover: Bool) -> Bool {
-  rates = if is_changeover { @changeover_rates } else { @rates }
-  @min_gain <= to <= @max_gain
-    and (to - from - 1) * parts < from * rates.rise
-    and (from - to - 1) * parts < from * rates.fall
-}
-
-// Says that a silent frame's gain may follow another's. It can only fall, and only in a changeover.
-pub spec fn may_move_in_silence(from: Int, to: Int, is_changeover: Bool) -> Bool {
-  if is_changeover { to <= from } else { to == from }
-}
-
-// Every frame that a stage has heard, the gain that it gave each, and whether each was part of a
-// changeover. Only proofs keep one.
-pub spec data History {
-  frames: List<Frame>,
-  gains: List<Int>,
-  changeovers: List<Bool>,
-  // How many frames had been heard, each time that dead air was found.
-  dead_air_ends: List<Int>,
-}
-
-pub spec fn History.followed_by(
-  self,
-  frame: Frame,
-  gain: Int,
-  is_changeover: Bool,
-  is_dead_air: Bool,
-) -> History {
-  History {
-    frames: @frames + [frame],
-    gains: @gains + [gain],
-    changeovers: @changeovers + [is_changeover],
-    dead_air_ends: if is_dead_air { @dead_air_ends + [@frames.size + 1] } else { @dead_air_ends },
-  }
-}
-
-// The gain starts at 0 dB.
-pub spec fn History.gain_before(self, at: Int) -> Int {
-  if 0 < at <= @gains.size { @gains[at - 1] } else { unity }
-}
-
-// The energy of each of the last `window` frames. There's none before the first frame.
-spec fn last_energies(frames: [Frame], window: Size) -> [Int] {
-  range_list(frames.size - window, frames.size).map(at => {
-    if at < 0 { return 0 }
-    frames[at].left * frames[at].left + frames[at].right * frames[at].right
-  })
-}
-
-// Says that the last of these frames is silent, as NOTES.md defines that.
-pub spec fn SlowStage.ends_in_silence(self, frames: [Frame]) -> Bool {
-  window = @meter.window.length()
-  last = frames.last() else return false
-  last.is_within(@silence)
-    or last_energies(frames, window).sum() <= 2 * window * @silence * @silence
-}
-
-// Says that the last of these frames is in a lull, as README.md defines one.
-spec fn SlowStage.ends_in_lull(self, frames: [Frame]) -> Bool {
-  every at in max(frames.size - @lull_frames, 0)..frames.size { frames[at].is_within(@silence) }
-}
-
-// Says that the count toward a lull started at the last of these frames that's over the threshold.
-spec fn SlowStage.has_counted_to_lull(self, frames: [Frame]) -> Bool {
-  start = frames.size - (@lull_frames - @frames_to_lull)
-  (@frames_to_lull == 0 or (0 < start <= frames.size and not frames[start - 1].is_within(@silence)))
-    and every at in max(start, 0)..frames.size { frames[at].is_within(@silence) }
-}
-
-// Says that the `count` frames before `end` are all silent.
-spec fn SlowStage.is_silent_run(self, frames: [Frame], end: Int, count: Int) -> Bool {
-  count <= end <= frames.size
-    and every at in end - count..end { @ends_in_silence(frames[..at + 1]) }
-}
-
-// Says that the stage is up to date with this history, and has kept its rules all through it.
-pub spec fn SlowStage.has_lived(self, past: History) -> Bool {
-  past.frames.size == past.gains.size
-    and past.changeovers.size == past.gains.size
-    and @meter.window.items() == last_energies(past.frames, @meter.window.length())
-    and @has_counted_to_lull(past.frames)
-    and @gain() == past.gain_before(past.gains.size)
-    and @is_silent_run(past.frames, past.frames.size, @silent_frames)
-    and every end in past.dead_air_ends {
-      @dead_air_frames > 0 and @is_silent_run(past.frames, end, @dead_air_frames)
-    }
-    and every at, gain in past.gains {
-      @may_move(past.gain_before(at), gain, past.changeovers[at])
-        and if @ends_in_silence(past.frames[..at + 1]) {
-          may_move_in_silence(past.gain_before(at), gain, past.changeovers[at])
-        }
-    }
 }
 
 // Returns the gain for the stream's next frame.
