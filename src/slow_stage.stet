@@ -4,16 +4,15 @@ part slow_stage/cues, slow_stage/rules, slow_stage/history
 part slow_stage/turn_proofs, slow_stage/dead_air_proofs
 
 import ./audio { Amplitude, Frame, Gain, full_scale, unity }
+import ./dead_air { DeadAirDetector }
 import ./gain_rates { GainInParts, Rates, is_rate_of, parts, rate_of, toward }
 import ./live_source { Source }
+import ./lull { LullDetector }
 import ./meter { Meter }
 import ./settings { Settings, amplitude_of, factor_of, is_amplitude_of }
 
 // Long enough to cover a cycle of mains hum, and short enough to see the gaps between words.
 const meter_ms = 20
-
-// Quiet speech dips under the silence threshold at each zero crossing, but not for this long.
-const lull_ms = 1
 
 // Short enough for one word to fill, and long enough to even out a sharply stressed syllable.
 const word_ms = 200
@@ -33,24 +32,18 @@ pub type SlowStage {
   max_gain: Gain,
   rates: Rates,
   changeover_rates: Rates,
-  // How many silent frames in a row make dead air, or 0 if none do.
-  dead_air_frames: Size,
-  // How many frames in a row have no sample over the threshold, if the last of them is in a lull.
-  lull_frames: Size,
   meter: Meter,
   word_meter: Meter,
+  lull: LullDetector,
+  dead_air: DeadAirDetector,
   sources: List<Source>,
   mode: Mode = :live(0),
-  // How many more frames the meters will have heard something from before the source's cue.
-  stale_frames: Size = 0,
-  // How many more frames with no sample over the threshold would make a lull. It's 0 during one.
-  frames_to_lull: Size = 0,
-  // How many frames in a row have been silent while a source was steered, up to `dead_air_frames`.
-  silent_frames: Size = 0,
+  // What's left of the source's wait after its cue. Until that's over, the meters still hold
+  // something from before the cue.
+  wait_frames_left: Size = 0,
   // The gain of the last frame. A changeover is under way whenever it isn't the goal.
   gain_in_parts: GainInParts = unity * parts,
 } where sources.size == source_count
-  claim @silent_frames <= @dead_air_frames and @frames_to_lull <= @lull_frames
   claim @min_gain <= unity <= @max_gain
   claim @min_gain * parts <= @gain_in_parts <= @max_gain * parts
   claim @min_gain * parts <= @goal() <= @max_gain * parts
@@ -62,7 +55,9 @@ pub fn SlowStage.new(settings: Settings) -> SlowStage {
   require settings.problem() is none
 
   claim result.follows(settings)
-  claim result.is_steering(0) and not result.is_changing_over() and result.silent_frames == 0
+  claim result.is_steering(0)
+    and not result.is_changing_over()
+    and result.dead_air.frames_counted == 0
   claim every source in result.sources { source.is_new() }
   claim result.has_lived(History { frames: [], gains: [], changeovers: [], dead_air_ends: [] })
 
@@ -80,10 +75,10 @@ pub fn SlowStage.new(settings: Settings) -> SlowStage {
       rise: rate_of(settings.changeover_db_per_second, settings.sample_rate),
       fall: rate_of(-settings.changeover_db_per_second, settings.sample_rate),
     },
-    dead_air_frames: settings.frames_in(settings.dead_air_ms),
-    lull_frames: 1 + settings.frames_in(lull_ms),
     meter: Meter.new(settings.frames_in(meter_ms)),
     word_meter: Meter.new(settings.frames_in(word_ms)),
+    lull: LullDetector.new(settings),
+    dead_air: DeadAirDetector.new(settings.frames_in(settings.dead_air_ms)),
     sources: List.filled(source_count, Source.new(settings)),
   }
 }
@@ -110,7 +105,7 @@ fn SlowStage.goal(self) -> GainInParts {
 pub fn SlowStage.step(edit self, frame: Frame) -> Gain {
   claim result == @gain() and @min_gain <= result <= @max_gain
   claim (@silence, @min_gain, @max_gain) == old (@silence, @min_gain, @max_gain)
-  claim @lull_frames == old @lull_frames
+  claim @lull.length == old @lull.length
   claim every settings: Settings {
     if (old self).follows(settings) { @follows(settings) }
   }
@@ -130,18 +125,20 @@ pub fn SlowStage.step(edit self, frame: Frame) -> Gain {
   // Each silent frame of a source that's being steered counts toward dead air, and any other frame
   // starts the count again.
   claim if @mode is :live(_)
-      and old @stale_frames == 0
+      and old @wait_frames_left == 0
       and (frame.is_within(@silence) or not @meter.is_over(@silence)) {
-    @silent_frames == min(old @silent_frames + 1, @dead_air_frames)
+    @dead_air.frames_counted == min(old @dead_air.frames_counted + 1, @dead_air.length)
   } else {
-    @silent_frames == 0
+    @dead_air.frames_counted == 0
   }
 
   // Only the source that's being steered learns or forgets anything. It only learns from sound.
   claim every number, was in old @sources {
     if (old self).is_steering(number) and @has_found_dead_air(old self) {
       @sources[number].is_new()
-    } else if (old self).is_steering(number) and @meter.is_over(@silence) and @frames_to_lull > 0 {
+    } else if (old self).is_steering(number)
+        and @meter.is_over(@silence)
+        and @lull.frames_left > 0 {
       @sources[number].has_learned(was, @meter.power(), @word_meter.power())
         and @rates.allow(was.gain_in_parts, @sources[number].gain_in_parts)
     } else {
@@ -152,7 +149,7 @@ pub fn SlowStage.step(edit self, frame: Frame) -> Gain {
   // It finds every lull and no others. In one, no source learns anything or spends its pause time.
   claim every past: History {
     if (old self).has_lived(past) {
-      (@frames_to_lull == 0) == @ends_in_lull(past.frames + [frame])
+      (@lull.frames_left == 0) == @ends_in_lull(past.frames + [frame])
     }
   }
 
@@ -162,7 +159,7 @@ pub fn SlowStage.step(edit self, frame: Frame) -> Gain {
     }
   }
 
-  claim @has_kept_to_cue(old self) and @stale_frames == max(old @stale_frames - 1, 0)
+  claim @has_kept_to_cue(old self) and @wait_frames_left == max(old @wait_frames_left - 1, 0)
 
   // A changeover only starts with a cue or dead air. It goes at its full rate until it's at its
   // goal, even in a pause, but doesn't rise in silence.
@@ -199,11 +196,17 @@ pub fn SlowStage.step(edit self, frame: Frame) -> Gain {
 
   @meter.add(frame)
   @word_meter.add(frame)
-  @frames_to_lull = if frame.peak() > @silence { @lull_frames } else { max(@frames_to_lull - 1, 0) }
-  is_dead_air = @dead_air_frames > 0 and @count_silence(frame)
+  @lull.step(frame.peak() <= @silence)
 
-  if @stale_frames > 0 {
-    @stale_frames -= 1
+  var is_dead_air = false
+  if @mode is :live(_) and @wait_frames_left == 0 and @is_silent(frame) {
+    is_dead_air = @dead_air.count_frame()
+  } else {
+    @dead_air.restart()
+  }
+
+  if @wait_frames_left > 0 {
+    @wait_frames_left -= 1
   } else if @mode is :live(number) and @hears_sound() {
     // Lulls and pauses stay out of the average, or the gain would rise once the program was back.
     is_program = @sources[number].learn(@meter.power(), @word_meter.power())
@@ -220,22 +223,9 @@ pub fn SlowStage.step(edit self, frame: Frame) -> Gain {
   @gain()
 }
 
-// Counts a frame that the meters have just heard, and returns whether it completes dead air.
-fn SlowStage.count_silence(edit self, frame: Frame) -> Bool {
-  if @mode is :fixed(_) or @stale_frames > 0 or not @is_silent(frame) {
-    @silent_frames = 0
-    return false
-  }
-
-  // The count stops at its limit, so a run gets there only once.
-  if @silent_frames == @dead_air_frames { return false }
-  @silent_frames += 1
-  @silent_frames == @dead_air_frames
-}
-
 // Returns whether a source can learn from the latest frame. One tick can keep the meter over the
 // threshold for 20 ms, so that isn't enough.
-fn SlowStage.hears_sound(self) -> Bool { @meter.is_over(@silence) and @frames_to_lull > 0 }
+fn SlowStage.hears_sound(self) -> Bool { @meter.is_over(@silence) and not @lull.is_in_lull() }
 
 // The meter lags, so it's the peak that stops the gain on the very first frame of a silence.
 fn SlowStage.is_silent(self, frame: Frame) -> Bool {

@@ -11,7 +11,7 @@ pub fn SlowStage.cue_live(edit self, number: SourceNumber, is_fresh: Bool) {
   if is_fresh { @sources[number].freshen() }
   if is_fresh or @mode != :live(number) {
     @mode = :live(number)
-    @stale_frames = @word_meter.window.length()
+    @wait_frames_left = @word_meter.window.length()
   }
 }
 
@@ -31,12 +31,12 @@ pub spec fn SlowStage.has_cued_live(self, before: SlowStage, number: Int, is_fre
   if before.is_live(number) and not is_fresh { return identical(self, before) }
 
   @is_live(number)
-    and @stale_frames == @word_meter.window.length()
+    and @wait_frames_left == @word_meter.window.length()
     and identical(self, SlowStage {
       ..before,
       sources: @sources,
       mode: @mode,
-      stale_frames: @stale_frames,
+      wait_frames_left: @wait_frames_left,
     })
     and every at, source in @sources {
       if is_fresh and at == number {

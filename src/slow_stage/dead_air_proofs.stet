@@ -5,7 +5,7 @@ part of slow_stage
 
 // Says that `off` is the same stage as `on`, but with dead air turned off.
 spec fn is_same_but_off(on: SlowStage, off: SlowStage) -> Bool {
-  identical(off, SlowStage { ..on, dead_air_frames: 0, silent_frames: 0 })
+  identical(off, SlowStage { ..on, dead_air: off.dead_air }) and off.dead_air.length == 0
 }
 
 // A stage gives a frame the same gain as it would with the setting off, and ends up in the same
@@ -50,22 +50,23 @@ pub fn dead_air_erases_the_past(
 ) {
   proved require settings.problem() is none, a.follows(settings), b.follows(settings)
   proved require a.is_steering(number), b.is_steering(number)
-  proved require a.silent_frames == a.dead_air_frames - 1, b.silent_frames == a.silent_frames
-  proved require have_heard_alike(a.meter, b.meter, a.silent_frames)
-  proved require have_heard_alike(a.word_meter, b.word_meter, a.silent_frames)
-  proved require are_near_lull_alike(a, b, a.silent_frames)
+  proved require a.dead_air.frames_counted == a.dead_air.length - 1,
+    b.dead_air.frames_counted == a.dead_air.frames_counted
+  proved require have_heard_alike(a.meter, b.meter, a.dead_air.frames_counted)
+  proved require have_heard_alike(a.word_meter, b.word_meter, a.dead_air.frames_counted)
+  proved require are_near_lull_alike(a, b, a.dead_air.frames_counted)
   proved require a.would_be_silent(last)
 
   claim identical(a.sources[number], b.sources[number])
   claim a.is_changing_over() or b.is_changing_over() or a.gain() == b.gain()
 
   // Dead air outlasts the meters, so they hold nothing from before it.
-  prove a.meter.window.length() <= a.word_meter.window.length() <= a.silent_frames
+  prove a.meter.window.length() <= a.word_meter.window.length() <= a.dead_air.frames_counted
 
   _ = a.step(last)
   _ = b.step(last)
   prove a.meter.window.items() == b.meter.window.items()
-  prove a.frames_to_lull == b.frames_to_lull
+  prove a.lull.frames_left == b.lull.frames_left
   prove a.has_found_dead_air(old a) and b.has_found_dead_air(old b)
   proof new_sources_are_alike(a.sources[number], b.sources[number], settings)
 

@@ -50,13 +50,14 @@ pub spec fn SlowStage.ends_in_silence(self, frames: [Frame]) -> Bool {
 
 // Says that the last of these frames is in a lull, as README.md defines one.
 spec fn SlowStage.ends_in_lull(self, frames: [Frame]) -> Bool {
-  every at in max(frames.size - @lull_frames, 0)..frames.size { frames[at].is_within(@silence) }
+  every at in max(frames.size - @lull.length, 0)..frames.size { frames[at].is_within(@silence) }
 }
 
 // Says that the count toward a lull started at the last of these frames that's over the threshold.
 spec fn SlowStage.has_counted_to_lull(self, frames: [Frame]) -> Bool {
-  start = frames.size - (@lull_frames - @frames_to_lull)
-  (@frames_to_lull == 0 or (0 < start <= frames.size and not frames[start - 1].is_within(@silence)))
+  start = frames.size - (@lull.length - @lull.frames_left)
+  (@lull.frames_left == 0
+      or (0 < start <= frames.size and not frames[start - 1].is_within(@silence)))
     and every at in max(start, 0)..frames.size { frames[at].is_within(@silence) }
 }
 
@@ -73,9 +74,9 @@ pub spec fn SlowStage.has_lived(self, past: History) -> Bool {
     and @meter.window.items() == last_energies(past.frames, @meter.window.length())
     and @has_counted_to_lull(past.frames)
     and @gain() == past.gain_before(past.gains.size)
-    and @is_silent_run(past.frames, past.frames.size, @silent_frames)
+    and @is_silent_run(past.frames, past.frames.size, @dead_air.frames_counted)
     and every end in past.dead_air_ends {
-      @dead_air_frames > 0 and @is_silent_run(past.frames, end, @dead_air_frames)
+      @dead_air.length > 0 and @is_silent_run(past.frames, end, @dead_air.length)
     }
     and every at, gain in past.gains {
       @may_move(past.gain_before(at), gain, past.changeovers[at])

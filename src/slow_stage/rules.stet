@@ -15,8 +15,8 @@ pub spec fn SlowStage.follows(self, settings: Settings) -> Bool {
     and is_rate_of(@rates.fall, -settings.fall_db_per_second / frames_per_second)
     and is_rate_of(@changeover_rates.rise, settings.changeover_db_per_second / frames_per_second)
     and is_rate_of(@changeover_rates.fall, -settings.changeover_db_per_second / frames_per_second)
-    and @dead_air_frames == settings.sample_rate * settings.dead_air_ms / 1000
-    and @lull_frames == 1 + settings.sample_rate / 1000
+    and @dead_air.length == settings.sample_rate * settings.dead_air_ms / 1000
+    and @lull.length == 1 + settings.sample_rate / 1000
     and @meter.window.length() == settings.sample_rate * 20 / 1000
     and @word_meter.window.length() == settings.sample_rate * 200 / 1000
     and every source in @sources { source.follows(settings) }
@@ -38,11 +38,13 @@ pub spec fn SlowStage.has_kept_to_cue(self, before: SlowStage) -> Bool {
 }
 
 // Says that this source will learn from the next frame.
-spec fn SlowStage.is_steering(self, number: Int) -> Bool { @is_live(number) and @stale_frames == 0 }
+spec fn SlowStage.is_steering(self, number: Int) -> Bool {
+  @is_live(number) and @wait_frames_left == 0
+}
 
 // Says that the frame which has brought the stage here from `before` completed dead air.
 pub spec fn SlowStage.has_found_dead_air(self, before: SlowStage) -> Bool {
-  before.silent_frames < @dead_air_frames and @silent_frames == @dead_air_frames
+  before.dead_air.frames_counted < @dead_air.length and @dead_air.frames_counted == @dead_air.length
 }
 
 // The goal that was in force for that frame. Dead air only changes it from the next one.

@@ -12,9 +12,9 @@ spec fn have_heard_alike(a: Meter, b: Meter, count: Int) -> Bool {
 
 // Says that two stages are as far from a lull as the same last `count` frames would leave them.
 spec fn are_near_lull_alike(a: SlowStage, b: SlowStage, count: Int) -> Bool {
-  a.lull_frames == b.lull_frames
-    and (a.frames_to_lull == b.frames_to_lull
-      or max(a.frames_to_lull, b.frames_to_lull) <= a.lull_frames - count)
+  a.lull.length == b.lull.length
+    and (a.lull.frames_left == b.lull.frames_left
+      or max(a.lull.frames_left, b.lull.frames_left) <= a.lull.length - count)
 }
 
 // Says that two stages steer alike, and are `count` frames into the same turn of the same source.
@@ -25,13 +25,13 @@ spec fn are_in_step(a: SlowStage, b: SlowStage, number: SourceNumber, count: Int
   )
     and a.is_live(number)
     and b.is_live(number)
-    and a.stale_frames == b.stale_frames
-    and a.dead_air_frames == b.dead_air_frames
-    and (a.stale_frames > 0 or a.silent_frames == b.silent_frames)
-    and a.meter.window.length() <= a.word_meter.window.length() <= count + a.stale_frames
+    and a.wait_frames_left == b.wait_frames_left
+    and a.dead_air.length == b.dead_air.length
+    and (a.wait_frames_left > 0 or a.dead_air.frames_counted == b.dead_air.frames_counted)
+    and a.meter.window.length() <= a.word_meter.window.length() <= count + a.wait_frames_left
     and have_heard_alike(a.meter, b.meter, count)
     and have_heard_alike(a.word_meter, b.word_meter, count)
-    and a.lull_frames <= a.word_meter.window.length()
+    and a.lull.length <= a.word_meter.window.length()
     and are_near_lull_alike(a, b, count)
 }
 
@@ -48,12 +48,12 @@ fn step_both(
   claim are_in_step(a, b, number, count + 1)
 
   // Once the wait is over, the meters hold nothing but this turn.
-  prove if a.stale_frames == 0 {
+  prove if a.wait_frames_left == 0 {
     a.meter.window.items() == b.meter.window.items()
       and a.word_meter.window.items() == b.word_meter.window.items()
   }
 
-  spec is_steered = a.stale_frames == 0
+  spec is_steered = a.wait_frames_left == 0
   _ = a.step(frame)
   _ = b.step(frame)
   prove are_near_lull_alike(a, b, count + 1)
@@ -61,7 +61,7 @@ fn step_both(
     identical(a.meter.power(), b.meter.power())
       and identical(a.word_meter.power(), b.word_meter.power())
       and a.meter.is_over(a.silence) == b.meter.is_over(b.silence)
-      and a.frames_to_lull == b.frames_to_lull
+      and a.lull.frames_left == b.lull.frames_left
   }
 }
 
