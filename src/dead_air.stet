@@ -10,6 +10,8 @@ pub type DeadAirDetector {
 
 pub fn DeadAirDetector.new(length: Size) -> DeadAirDetector { DeadAirDetector { length } }
 
+pub fn DeadAirDetector.is_off(self) -> Bool { @length == 0 }
+
 // Counts a frame of the run, and returns whether it's the one that completes dead air.
 pub fn DeadAirDetector.count_frame(edit self) -> Bool {
   if @frames_counted == @length { return false }

@@ -198,52 +198,70 @@ pub fn SlowStage.step(edit self, frame: Frame) -> Gain {
   @word_meter.add(frame)
   @lull.step(frame.peak() <= @silence)
 
-  var is_dead_air = false
-  if @mode is :live(_) and @wait_frames_left == 0 and @is_silent(frame) {
-    is_dead_air = @dead_air.count_frame()
+  if @mode is :live(number) and @wait_frames_left == 0 {
+    last_goal = @sources[number].gain_in_parts
+    if @hears_sound() { @steer(number, frame) }
+    @follow_source(last_goal, @sources[number].gain_in_parts, frame)
+
+    // This comes last, so that the changeover to 0 dB starts with the next frame.
+    @watch_for_dead_air(number, frame)
   } else {
+    if @wait_frames_left > 0 { @wait_frames_left -= 1 }
+    @change_over(@goal(), frame)
     @dead_air.restart()
   }
 
-  if @wait_frames_left > 0 {
-    @wait_frames_left -= 1
-  } else if @mode is :live(number) and @hears_sound() {
-    // Lulls and pauses stay out of the average, or the gain would rise once the program was back.
-    is_program = @sources[number].learn(@meter.power(), @word_meter.power())
-    if is_program and not @is_silent(frame) and @steer(number) { return @gain() }
-  }
-
-  goal = @goal()
-  if goal < @gain_in_parts or (goal > @gain_in_parts and not @is_silent(frame)) {
-    @gain_in_parts = toward(@gain_in_parts, goal, @changeover_rates)
-  }
-
-  // This comes last, so that the changeover to 0 dB starts with the next frame.
-  if is_dead_air and @mode is :live(number) { @sources[number].freshen() }
   @gain()
 }
-
-// Returns whether a source can learn from the latest frame. One tick can keep the meter over the
-// threshold for 20 ms, so that isn't enough.
-fn SlowStage.hears_sound(self) -> Bool { @meter.is_over(@silence) and not @lull.is_in_lull() }
 
 // The meter lags, so it's the peak that stops the gain on the very first frame of a silence.
 fn SlowStage.is_silent(self, frame: Frame) -> Bool {
   frame.peak() <= @silence or not @meter.is_over(@silence)
 }
 
-// Steers a source by one frame. Unless a changeover is still under way, the stage's gain goes with
-// it, and this returns true.
-fn SlowStage.steer(edit self, number: SourceNumber) -> Bool {
-  edit source = @sources[number]
-  rms = source.power.value.sqrt()
-  wanted = (F64(unity) * @target_rms / rms).to_int_clamped(@min_gain, @max_gain)
-  from = source.gain_in_parts
-  source.steer(wanted, @rates)
-  to = source.gain_in_parts
+// Returns whether a source can learn from the latest frame. One tick can keep the meter over the
+// threshold for 20 ms, so that isn't enough. A frame that's silent only by its own samples can
+// pass, so that quiet speech still counts as its wave crosses zero.
+fn SlowStage.hears_sound(self) -> Bool { @meter.is_over(@silence) and not @lull.is_in_lull() }
 
-  // A source can be steered right past a slow changeover in one frame, and that meets it too.
-  has_met = min(from, to) <= @gain_in_parts <= max(from, to)
-  if has_met { @gain_in_parts = to }
-  has_met
+// Has a source learn from the latest frame, and moves its gain toward the one that would put its
+// average on target. That gain holds in a pause, and on a silent frame.
+fn SlowStage.steer(edit self, number: SourceNumber, frame: Frame) {
+  is_program = @sources[number].learn(@meter.power(), @word_meter.power())
+  if is_program and not @is_silent(frame) {
+    edit source = @sources[number]
+    wanted = F64(unity) * @target_rms / source.power.value.sqrt()
+    source.steer(wanted.to_int_clamped(@min_gain, @max_gain), @rates)
+  }
+}
+
+// Moves the stage's gain by one frame, in which the source's has gone from `from` to `to`.
+fn SlowStage.follow_source(edit self, from: GainInParts, to: GainInParts, frame: Frame) {
+  // Usually there's no changeover, which is the quicker test. A source can also be steered right
+  // past a slow one in a single frame, and that ends it.
+  if @gain_in_parts == from or min(from, to) <= @gain_in_parts <= max(from, to) {
+    @gain_in_parts = to
+  } else {
+    @change_over(to, frame)
+  }
+}
+
+// Moves the stage's gain by one frame toward its goal. On a silent frame it may only fall.
+fn SlowStage.change_over(edit self, goal: GainInParts, frame: Frame) {
+  if goal < @gain_in_parts or (goal > @gain_in_parts and not @is_silent(frame)) {
+    @gain_in_parts = toward(@gain_in_parts, goal, @changeover_rates)
+  }
+}
+
+// Counts the latest frame toward dead air, and starts the source afresh if it completes that.
+fn SlowStage.watch_for_dead_air(edit self, number: SourceNumber, frame: Frame) {
+  // This only saves the test for silence, since nothing would be counted.
+  if @dead_air.is_off() { return }
+
+  if @is_silent(frame) {
+    is_dead_air = @dead_air.count_frame()
+    if is_dead_air { @sources[number].freshen() }
+  } else {
+    @dead_air.restart()
+  }
 }

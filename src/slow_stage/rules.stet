@@ -37,7 +37,8 @@ pub spec fn SlowStage.has_kept_to_cue(self, before: SlowStage) -> Bool {
   }
 }
 
-// Says that this source will learn from the next frame.
+// Says that this source is being steered: it's on the air, isn't held, and has no wait left. It may
+// still learn nothing from the next frame, which could be silence, a lull or a pause.
 spec fn SlowStage.is_steering(self, number: Int) -> Bool {
   @is_live(number) and @wait_frames_left == 0
 }
