@@ -2,15 +2,15 @@
 
 import ./meter { max_power }
 
+// A value counts as at most this many times the usual one, which is 9 dB. A knock on the microphone
+// is the fast stage's job, and would otherwise duck the program much further.
+const max_surge = 8.0
+
 // The mean of all the values so far, until there are `span` of them. After that, old ones fade
 // away. So the start of a stream isn't judged against a made-up past.
 pub type Average { pub readonly span: Size, count: Size = 0, pub readonly value: F64 = 0.0 }
   // It's never infinite or NaN, which no later audio could mend.
   claim @span > 0 and 0.0 <= @value <= 2.0 * max_power
-
-// A value counts as at most this many times the average. A knock on the microphone is the fast
-// stage's job, and would otherwise duck the program much further.
-const max_surge = 8.0
 
 pub fn Average.new(span: Size) -> Average {
   require span > 0
@@ -21,14 +21,12 @@ pub fn Average.new(span: Size) -> Average {
 // Makes it as it was when it was new.
 pub fn Average.clear(edit self) { self = Average { span: @span } }
 
-pub fn Average.limit_surge(self, value: F64) -> F64 {
-  if @count == 0 { value } else { min(value, @value * max_surge) }
-}
+// Adds a value, which counts as at most 9 dB over `usual`. The first one counts in full, since
+// nothing is usual yet.
+pub fn Average.add(edit self, value: F64, usual: F64) {
+  proved require 0.0 <= value <= max_power, usual >= 0.0
 
-pub fn Average.add(edit self, value: F64) {
-  proved require 0.0 <= value <= max_power
-
-  counted = @limit_surge(value)
+  counted = if @count == 0 { value } else { min(value, usual * max_surge) }
   if @count < @span { @count += 1 }
   gap = counted - @value
   change = gap / F64(@count)

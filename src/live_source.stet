@@ -39,7 +39,9 @@ pub fn Source.freshen(edit self) {
   @gain_in_parts = unity * parts
 }
 
-// Counts a frame that isn't silent, and returns whether it's part of the program and not a pause.
+// Learns from a frame, and returns whether it's part of the program and not a pause. The powers are
+// those of the last 20 ms and the last 200. The frame is in no lull, and its 20 ms level is over
+// the silence threshold, though its own samples may not be.
 pub fn Source.learn(edit self, power: F64, word_power: F64) -> Bool {
   proved require 0.0 <= power <= max_power, word_power >= 0.0
 
@@ -48,11 +50,19 @@ pub fn Source.learn(edit self, power: F64, word_power: F64) -> Bool {
     result
   }
 
-  is_short = @power.span < @steady_power.span
-  average = if is_short { @steady_power.value } else { max(@power.value, @steady_power.value) }
-  if @pause.step(power, word_power, average) { return false }
-  @power.add(if is_short { @steady_power.limit_surge(power) } else { power })
-  @steady_power.add(power)
+  (own, steady) = (@power.value, @steady_power.value)
+  (usual_for_pause, usual_for_burst) = if @power.span < @steady_power.span {
+    // A burst is limited by the lower of the two. By its own value alone, a short average would
+    // climb a whole knock, 9 dB at a time. By the steady one alone, it could leap from far below.
+    (steady, min(own, steady))
+  } else {
+    (max(own, steady), own)
+  }
+
+  // A pause stays out of the averages, or the gain would rise once the program was back.
+  if @pause.step(power, word_power, usual_for_pause) { return false }
+  @power.add(power, usual_for_burst)
+  @steady_power.add(power, steady)
   true
 }
 

@@ -17,7 +17,7 @@ pub fn PauseDetector.new(pause_frames: Size) -> PauseDetector {
 // Makes it as it was when it was new, without allocating.
 pub fn PauseDetector.clear(edit self) { @loudest_word.clear() }
 
-// Counts a frame that isn't silent, and returns whether it's part of a pause.
+// Counts a frame that its source can learn from, and returns whether it's part of a pause.
 pub fn PauseDetector.step(edit self, power: F64, word_power: F64, average_power: F64) -> Bool {
   proved require power >= 0.0 and word_power >= 0.0
 
