@@ -215,7 +215,8 @@ export fn Leveler.push(
   // Once a changeover is done, no audio but dead air starts another, and none at all moves a
   // measured or held item's gain.
   claim if not (old @slow).is_changing_over() {
-    @slow.has_stayed_settled(old @slow, @past, (old @past).gains.size)
+    start = (old @past).gains.size
+    @slow.has_had_dead_air(@past, start) or @slow.has_stayed_settled(old @slow, @past, start)
   }
 
   claim @streams.starts == old @streams.starts

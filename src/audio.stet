@@ -26,6 +26,9 @@ pub spec fn Frame.is_within(self, limit: Int) -> Bool {
   -limit <= @left <= limit and -limit <= @right <= limit
 }
 
+// The sum of the squares of its two samples.
+pub spec fn Frame.energy(self) -> Int { @left * @left + @right * @right }
+
 // Says that each channel is the source's times the one gain, to the nearest integer.
 pub spec fn Frame.is_scaled_from(self, source: Frame, gain: Int) -> Bool {
   -unity <= 2 * (@left * unity - source.left * gain) <= unity

@@ -4,7 +4,7 @@ import ./audio { Gain, unity }
 import ./average { Average }
 import ./gain_rates { GainInParts, Rates, parts, toward }
 import ./meter { max_power }
-import ./pause { PauseDetector }
+import ./pause { PauseDetector, is_far_under }
 import ./recent_peak { Reading, have_aged }
 import ./settings { Settings }
 
@@ -46,7 +46,7 @@ pub fn Source.learn(edit self, power: F64, word_power: F64) -> Bool {
   proved require 0.0 <= power <= max_power, word_power >= 0.0
 
   // However far a knock has taken a short average, that can't make the program pass for a pause.
-  claim if @power.span < @steady_power.span and power > (old @steady_power).value * 0.0316 {
+  claim if @power.span < @steady_power.span and not is_far_under(power, (old @steady_power).value) {
     result
   }
 
@@ -111,6 +111,3 @@ pub spec fn Source.has_learned(self, was: Source, power: F64, word_power: F64) -
       }
     }
 }
-
-// Says that a power is 15 dB or more under another.
-spec fn is_far_under(power: F64, other: F64) -> Bool { power <= other * 0.0316 }

@@ -26,8 +26,7 @@ pub fn Meter.new(window_frames: Size) -> Meter {
 }
 
 pub fn Meter.add(edit self, frame: Frame) {
-  claim @window.items()
-    == (old @window).items()[1..] + [frame.left * frame.left + frame.right * frame.right]
+  claim @window.items() == (old self).energies_after(frame)
 
   energy = Int(frame.left) * frame.left + Int(frame.right) * frame.right
   @total += energy - @window.shift(energy)
@@ -46,4 +45,9 @@ pub fn Meter.is_over(self, level: Amplitude) -> Bool {
   claim result == (@window.items().sum() > 2 * @window.length() * level * level)
 
   @total > 2 * @window.length() * level * level
+}
+
+// What the window would hold if this frame were the next.
+pub spec fn Meter.energies_after(self, frame: Frame) -> [Int] {
+  @window.items()[1..] + [frame.energy()]
 }

@@ -19,12 +19,12 @@ pub fn PauseDetector.clear(edit self) { @loudest_word.clear() }
 
 // Counts a frame that its source can learn from, and returns whether it's part of a pause.
 pub fn PauseDetector.step(edit self, power: F64, word_power: F64, average_power: F64) -> Bool {
-  proved require power >= 0.0 and word_power >= 0.0
+  proved require power >= 0.0, word_power >= 0.0, average_power >= 0.0
 
   claim every word in (old @loudest_word).readings {
     if word.age <= @loudest_word.span
-        and power <= word.power * 0.0316
-        and power <= average_power * 0.0316 {
+        and is_far_under(power, word.power)
+        and is_far_under(power, average_power) {
       result
     }
   }
@@ -33,7 +33,7 @@ pub fn PauseDetector.step(edit self, power: F64, word_power: F64, average_power:
     (old @loudest_word).readings
       + [Reading { power: min(word_power, power), age: 0, slots_ago: 0 }],
     @loudest_word.readings,
-    if power > average_power * 0.0316 { 0 } else { 1 },
+    if is_far_under(power, average_power) { 1 } else { 0 },
   )
 
   // A word's meter lags, and would otherwise carry the word on into the pause after it.
@@ -45,3 +45,7 @@ pub fn PauseDetector.step(edit self, power: F64, word_power: F64, average_power:
   @loudest_word.tick()
   is_pause
 }
+
+// Says that a power is 15 dB or more under another. The share is written out again here on purpose,
+// so that a slip in `pause_share` doesn't change both.
+pub spec fn is_far_under(power: F64, other: F64) -> Bool { power <= other * 0.0316 }

@@ -111,22 +111,17 @@ pub fn SlowStage.step(edit self, frame: Frame) -> Gain {
   }
 
   // Silence never raises the gain, and the meter that detects it has heard every frame.
-  claim if frame.is_within(@silence) or not @meter.is_over(@silence) {
+  claim if @has_heard_silence(frame) {
     may_move_in_silence(old @gain(), result, @has_changed_over(old self))
       and @goal_in_force(old self) == old @goal()
   }
 
-  claim @meter.window.items()
-    == (old @meter).window.items()[1..] + [frame.left * frame.left + frame.right * frame.right]
-
-  claim @word_meter.window.items()
-    == (old @word_meter).window.items()[1..] + [frame.left * frame.left + frame.right * frame.right]
+  claim @meter.window.items() == (old @meter).energies_after(frame)
+  claim @word_meter.window.items() == (old @word_meter).energies_after(frame)
 
   // Each silent frame of a source that's being steered counts toward dead air, and any other frame
   // starts the count again.
-  claim if @mode is :live(_)
-      and old @wait_frames_left == 0
-      and (frame.is_within(@silence) or not @meter.is_over(@silence)) {
+  claim if @mode is :live(_) and old @wait_frames_left == 0 and @has_heard_silence(frame) {
     @dead_air.frames_counted == min(old @dead_air.frames_counted + 1, @dead_air.length)
   } else {
     @dead_air.frames_counted == 0
@@ -170,7 +165,7 @@ pub fn SlowStage.step(edit self, frame: Frame) -> Gain {
   claim if @has_changed_over(old self) {
     lowest = old @gain_in_parts - old @gain() * @changeover_rates.fall
     highest = old @gain_in_parts + old @gain() * @changeover_rates.rise
-    is_silent = frame.is_within(@silence) or not @meter.is_over(@silence)
+    is_silent = @has_heard_silence(frame)
     @gain_in_parts == max(
       lowest,
       min(@goal_in_force(old self), if is_silent { old @gain_in_parts } else { highest }),

@@ -55,7 +55,7 @@ pub fn dead_air_erases_the_past(
   proved require have_heard_alike(a.meter, b.meter, a.dead_air.frames_counted)
   proved require have_heard_alike(a.word_meter, b.word_meter, a.dead_air.frames_counted)
   proved require are_near_lull_alike(a, b, a.dead_air.frames_counted)
-  proved require a.would_be_silent(last)
+  proved require a.is_silence(last, a.meter.energies_after(last))
 
   claim identical(a.sources[number], b.sources[number])
   claim a.is_changing_over() or b.is_changing_over() or a.gain() == b.gain()
@@ -76,10 +76,4 @@ pub fn dead_air_erases_the_past(
 
     step_both(edit a, edit b, number, window, frame)
   }
-}
-
-// Says that this frame would be silent, if it were the next.
-spec fn SlowStage.would_be_silent(self, frame: Frame) -> Bool {
-  energies = @meter.window.items()[1..] + [frame.left * frame.left + frame.right * frame.right]
-  frame.is_within(@silence) or energies.sum() <= 2 * @meter.window.length() * @silence * @silence
 }

@@ -34,18 +34,14 @@ pub spec fn History.gain_before(self, at: Int) -> Int {
 
 // The energy of each of the last `window` frames. There's none before the first frame.
 spec fn last_energies(frames: [Frame], window: Size) -> [Int] {
-  range_list(frames.size - window, frames.size).map(at => {
-    if at < 0 { return 0 }
-    frames[at].left * frames[at].left + frames[at].right * frames[at].right
-  })
+  range_list(frames.size - window, frames.size)
+    .map(at => if at < 0 { 0 } else { frames[at].energy() })
 }
 
-// Says that the last of these frames is silent, as NOTES.md defines that.
+// Says that the last of these frames is silent.
 pub spec fn SlowStage.ends_in_silence(self, frames: [Frame]) -> Bool {
-  window = @meter.window.length()
   last = frames.last() else return false
-  last.is_within(@silence)
-    or last_energies(frames, window).sum() <= 2 * window * @silence * @silence
+  @is_silence(last, last_energies(frames, @meter.window.length()))
 }
 
 // Says that the last of these frames is in a lull, as README.md defines one.
@@ -86,17 +82,19 @@ pub spec fn SlowStage.has_lived(self, past: History) -> Bool {
     }
 }
 
+// Says that a live source is on the air, and there's been dead air since `start` frames were heard.
+pub spec fn SlowStage.has_had_dead_air(self, past: History, start: Int) -> Bool {
+  @mode is :live(_) and past.dead_air_ends.last() is some(end) and end > start
+}
+
 // Says that no changeover is under way, nor has been since the stage was `before` and had heard
-// `start` frames, unless a live source has had dead air since. If the item is measured or held,
-// each frame since has had the gain it had then.
+// `start` frames. If the item is measured or held, each frame since has had the gain it had then.
 pub spec fn SlowStage.has_stayed_settled(
   self,
   before: SlowStage,
   past: History,
   start: Int,
 ) -> Bool {
-  if @mode is :live(_) and past.dead_air_ends.last() is some(end) and end > start { return true }
-
   not @is_changing_over()
     and every at, is_changeover in past.changeovers { at < start or not is_changeover }
     and if @mode is :fixed(_) {

@@ -26,6 +26,17 @@ spec fn is_gain_of(gain: Gain, db: F64) -> Bool {
   (F64(unity) * 10.0.pow(db / 20.0)).round().to_int() == gain
 }
 
+// Says that a frame is silent, as NOTES.md defines that. The energies are those of the 20 ms that
+// end with it.
+spec fn SlowStage.is_silence(self, frame: Frame, energies: [Int]) -> Bool {
+  frame.is_within(@silence) or energies.sum() <= 2 * @meter.window.length() * @silence * @silence
+}
+
+// Says that this frame, which the meter has just heard, is silent.
+spec fn SlowStage.has_heard_silence(self, frame: Frame) -> Bool {
+  @is_silence(frame, @meter.window.items())
+}
+
 spec fn SlowStage.is_live(self, number: Int) -> Bool { @mode is :live(on_air) and on_air == number }
 
 pub spec fn SlowStage.is_changing_over(self) -> Bool { @gain_in_parts != @goal() }
