@@ -1,6 +1,6 @@
 // The slow stage, which steers the program's average level toward the target, or follows a cue.
 
-part slow_stage/cues, slow_stage/rules, slow_stage/history
+part slow_stage/cues, slow_stage/terms, slow_stage/step_rules, slow_stage/history
 part slow_stage/turn_proofs, slow_stage/dead_air_proofs
 
 import ./audio { Amplitude, Frame, Gain, full_scale, unity }
@@ -101,91 +101,29 @@ fn SlowStage.goal(self) -> GainInParts {
   }
 }
 
-// Returns the gain for the stream's next frame.
+// Returns the gain for the stream's next frame. Its claims are spelled out in
+// slow_stage/step_rules.stet.
 pub fn SlowStage.step(edit self, frame: Frame) -> Gain {
   claim result == @gain() and @min_gain <= result <= @max_gain
-  claim (@silence, @min_gain, @max_gain) == old (@silence, @min_gain, @max_gain)
-  claim @lull.length == old @lull.length
-  claim every settings: Settings {
-    if (old self).follows(settings) { @follows(settings) }
-  }
-
-  // Silence never raises the gain, and the meter that detects it has heard every frame.
-  claim if @has_heard_silence(frame) {
-    may_move_in_silence(old @gain(), result, @has_changed_over(old self))
-      and @goal_in_force(old self) == old @goal()
-  }
-
-  claim @meter.window.items() == (old @meter).energies_after(frame)
-  claim @word_meter.window.items() == (old @word_meter).energies_after(frame)
-
-  // Each silent frame of a source that's being steered counts toward dead air, and any other frame
-  // starts the count again.
-  claim if @mode is :live(_) and old @wait_frames_left == 0 and @has_heard_silence(frame) {
-    @dead_air.frames_counted == min(old @dead_air.frames_counted + 1, @dead_air.length)
-  } else {
-    @dead_air.frames_counted == 0
-  }
-
-  // Only the source that's being steered learns or forgets anything. It only learns from sound.
-  claim every number, was in old @sources {
-    if (old self).is_steering(number) and @has_found_dead_air(old self) {
-      @sources[number].is_new()
-    } else if (old self).is_steering(number)
-        and @meter.is_over(@silence)
-        and @lull.frames_left > 0 {
-      @sources[number].has_learned(was, @meter.power(), @word_meter.power())
-        and @rates.allow(was.gain_in_parts, @sources[number].gain_in_parts)
-    } else {
-      identical(@sources[number], was)
-    }
-  }
-
-  // It finds every lull and no others. In one, no source learns anything or spends its pause time.
-  claim every past: History {
-    if (old self).has_lived(past) {
-      (@lull.frames_left == 0) == @ends_in_lull(past.frames + [frame])
-    }
-  }
-
-  claim every past: History {
-    if (old self).has_lived(past) and @ends_in_lull(past.frames + [frame]) {
-      @has_found_dead_air(old self) or identical(@sources, old @sources)
-    }
-  }
-
+  claim @has_kept_settings(old self)
   claim @has_kept_to_cue(old self) and @wait_frames_left == max(old @wait_frames_left - 1, 0)
-
-  // A changeover only starts with a cue or dead air. It goes at its full rate until it's at its
-  // goal, even in a pause, but doesn't rise in silence.
-  claim if @is_changing_over() {
-    (old self).is_changing_over() or @has_found_dead_air(old self)
-  }
-
-  claim if @has_changed_over(old self) {
-    lowest = old @gain_in_parts - old @gain() * @changeover_rates.fall
-    highest = old @gain_in_parts + old @gain() * @changeover_rates.rise
-    is_silent = @has_heard_silence(frame)
-    @gain_in_parts == max(
-      lowest,
-      min(@goal_in_force(old self), if is_silent { old @gain_in_parts } else { highest }),
-    )
-  }
-
-  // It keeps to its rates, down to the fractions that the result leaves out.
-  claim if @has_changed_over(old self) {
-    @changeover_rates.allow(old @gain_in_parts, @gain_in_parts)
-  } else {
-    @gain_in_parts == @goal_in_force(old self)
-  }
-
-  claim @may_move(old @gain(), result, @has_changed_over(old self))
-
+  claim @has_metered(old self, frame)
+  claim @has_counted_to_dead_air(old self, frame)
+  claim @has_steered_by_the_rules(old self)
+  claim @has_held_in_silence(old self, frame)
+  claim @has_changed_over_by_the_rules(old self, frame)
+  claim @has_kept_to_rates(old self)
   claim every past: History {
     if (old self).has_lived(past) {
-      @has_lived(
-        past.followed_by(frame, result, @has_changed_over(old self), @has_found_dead_air(old self))
-      )
+      @has_waited_in_lull(old self, past.frames + [frame])
+        and @has_lived(
+          past.followed_by(
+            frame,
+            result,
+            @has_changed_over(old self),
+            @has_found_dead_air(old self),
+          )
+        )
     }
   }
 
