@@ -134,13 +134,13 @@ pub fn SlowStage.step(edit self, frame: Frame) -> Gain {
   if @mode is :live(number) and @wait_frames_left == 0 {
     last_goal = @sources[number].gain_in_parts
     if @hears_sound() { @steer(number, frame) }
-    @follow_source(last_goal, @sources[number].gain_in_parts, frame)
+    @follow_source(number, last_goal, frame)
 
     // This comes last, so that the changeover to 0 dB starts with the next frame.
     @watch_for_dead_air(number, frame)
   } else {
     if @wait_frames_left > 0 { @wait_frames_left -= 1 }
-    @change_over(@goal(), frame)
+    @change_over(frame)
     @dead_air.restart()
   }
 
@@ -160,6 +160,11 @@ fn SlowStage.hears_sound(self) -> Bool { @meter.is_over(@silence) and not @lull.
 // Has a source learn from the latest frame, and moves its gain toward the one that would put its
 // average on target. That gain holds in a pause, and on a silent frame.
 fn SlowStage.steer(edit self, number: SourceNumber, frame: Frame) {
+  spec was = (old self).sources[number]
+
+  claim @sources[number].has_learned(was, @meter.power(), @word_meter.power())
+  claim @rates.allow(was.gain_in_parts, @sources[number].gain_in_parts)
+
   is_program = @sources[number].learn(@meter.power(), @word_meter.power())
   if is_program and not @is_silent(frame) {
     edit source = @sources[number]
@@ -168,19 +173,22 @@ fn SlowStage.steer(edit self, number: SourceNumber, frame: Frame) {
   }
 }
 
-// Moves the stage's gain by one frame, in which the source's has gone from `from` to `to`.
-fn SlowStage.follow_source(edit self, from: GainInParts, to: GainInParts, frame: Frame) {
+// Moves the stage's gain by one frame, in which the source's has moved on from `from`.
+fn SlowStage.follow_source(edit self, number: SourceNumber, from: GainInParts, frame: Frame) {
+  to = @sources[number].gain_in_parts
+
   // Usually there's no changeover, which is the quicker test. A source can also be steered right
   // past a slow one in a single frame, and that ends it.
   if @gain_in_parts == from or min(from, to) <= @gain_in_parts <= max(from, to) {
     @gain_in_parts = to
   } else {
-    @change_over(to, frame)
+    @change_over(frame)
   }
 }
 
 // Moves the stage's gain by one frame toward its goal. On a silent frame it may only fall.
-fn SlowStage.change_over(edit self, goal: GainInParts, frame: Frame) {
+fn SlowStage.change_over(edit self, frame: Frame) {
+  goal = @goal()
   if goal < @gain_in_parts or (goal > @gain_in_parts and not @is_silent(frame)) {
     @gain_in_parts = toward(@gain_in_parts, goal, @changeover_rates)
   }

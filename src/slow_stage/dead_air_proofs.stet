@@ -26,7 +26,13 @@ pub fn step_is_as_if_off(edit on: SlowStage, edit off: SlowStage, frame: Frame) 
   prove identical(on.word_meter.power(), off.word_meter.power())
   prove on.meter.is_over(on.silence) == off.meter.is_over(off.silence)
   spec is_dead_air = on.has_found_dead_air(old on)
-  prove is_dead_air or identical(on.sources[number], off.sources[number])
+  prove identical(on.lull, off.lull)
+
+  // Both sources learn from the frame or neither does, and the same goes for moving their gains.
+  prove if not is_dead_air { identical(on.sources[number], off.sources[number]) } by {
+    cases (old on).is_steering(number) and on.hears_sound()
+    cases on.is_silent(frame)
+  }
 
   prove is_dead_air or identical(on.sources, off.sources)
 }
