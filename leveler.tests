@@ -2,31 +2,8 @@ import math { tau }
 import ./src/settings { default_settings }
 import ./tests/drawn { Dials }
 import ./tests/model { Kind, Model }
-import ./tests/shows { decibels, second, square }
-
-// All that has come out of a leveler.
-data Recording { frames: List<Frame> = [], gains: List<AppliedGain> = [] }
-
-const no_gain = AppliedGain { slow: 0, fast: 0, total: 0 }
-
-fn buffers(size: Size) -> Recording {
-  Recording { frames: List.filled(size, audio.zero_frame), gains: List.filled(size, no_gain) }
-}
-
-// Pushes each chunk, and then flushes.
-fn play(edit leveler: Leveler, chunks: [List<Frame>]) -> Recording {
-  var out = buffers(chunks.sum(chunk => chunk.size) + leveler.delay()), count = 0
-  for chunk in chunks {
-    count += leveler.push(chunk, edit out.frames[count..], edit out.gains[count..])
-  }
-
-  count += leveler.flush(edit out.frames[count..], edit out.gains[count..])
-  Recording { frames: out.frames[..count], gains: out.gains[..count] }
-}
-
-fn level(settings: Settings, input: [Frame]) -> Recording {
-  var leveler = Leveler.new(settings)
-  play(edit leveler, [input])
+import ./tests/shows {
+  Broadcast, Call, broadcast, buffers, db_at, level, play, second, square, stays_near,
 }
 
 // At this rate a frame is a millisecond, so short inputs outlast the delay.
@@ -36,8 +13,7 @@ expect Leveler.new(default_settings(0)) fails :sample_rate
 
 test "all that goes in comes out, however it's cut into chunks" (chunks: List<List<Frame>>) {
   input = chunks.flat_map(chunk => chunk)
-  var leveler = Leveler.new(tiny)
-  out = play(edit leveler, chunks)
+  out = broadcast(tiny, chunks.map(chunk => Call.push(chunk)))
   expect out.frames.size == input.size
   expect out == level(tiny, input)
   expect out.frames.all(frame => frame.peak() <= 29_203)
@@ -53,7 +29,7 @@ test "a second flush writes nothing, and the stream can go on afterward" {
   var leveler = Leveler.new(tiny)
   for size in [9, 0, 3, 9] {
     input = List.filled_by(size, i => Frame { left: i16(i + 1), right: i16(size) })
-    expect play(edit leveler, [input]).frames == input
+    expect play(edit leveler, [:push(input)]).frames == input
   }
 }
 
@@ -145,43 +121,39 @@ fn phrase_with_gaps(gap_size: i16) -> List<Frame> {
 }
 
 // Returns whether the 2 s from `start`, in seconds, are within 3 dB of the target.
-fn Recording.is_on_target(self, start: Size) -> Bool {
-  frames = @frames[start * second..(start + 2) * second]
+fn is_on_target(out: Broadcast, start: Size) -> Bool {
+  frames = out.frames[start * second..(start + 2) * second]
   rms = (F64(frames.sum(frame => Int(frame.left).pow(2))) / F64(frames.size)).sqrt()
   (20.0 * (rms / 32_767.0).log10()).is_near(-18.0, 3.0)
 }
 
-fn slow_gain_stays_near(gains: [AppliedGain], db: F64) -> Bool {
-  gains.all(gain => (20.0 * (F64(gain.slow) / F64(audio.unity)).log10()).is_near(db, 0.5))
-}
-
 test "a quiet guest is on target 16 s after a loud song" {
   out = level(default_settings(second), song() + each(Guest.all).talk(60))
-  for start in 26..=68 { expect out.is_on_target(start) }
+  for start in 26..=68 { expect is_on_target(out, start) }
 }
 
 test "a steady quiet sound after a song is held for a pause, and is on target after 16 s" {
   out = level(default_settings(second), song() + square(60_000, 1040))
-  expect slow_gain_stays_near(out.gains[10 * second..14 * second], -9.0)
-  for start in 26..=68 { expect out.is_on_target(start) }
+  expect stays_near(out, 10_000, 14_000, -9.0, 0.5)
+  for start in 26..=68 { expect is_on_target(out, start) }
 }
 
 test "sharp stresses can leave a guest behind a steady sound of the same level" {
   stressed = level(usual, song() + looped(square(50, 7000) + square(450, 700), 8))
   steady = level(usual, song() + square(8000, 2311))
-  expect stressed.slow_db_at(18_000).is_near(0.5, 0.1)
-  expect steady.slow_db_at(18_000).is_near(4.55, 0.1)
+  expect db_at(stressed, 18_000).is_near(0.5, 0.1)
+  expect db_at(steady, 18_000).is_near(4.55, 0.1)
 }
 
 test "pauses hold the gain with only one word between them" {
   pauses = looped(square(3000, 260) + square(300, 2067), 33)
   out = level(default_settings(second), square(10_000, 2067) + pauses)
-  expect slow_gain_stays_near(out.gains[10 * second..], 6.0)
+  expect stays_near(out, 10_000, 43_000, 6.0, 0.5)
 }
 
 test "a pause between two songs holds the gain" {
   out = level(default_settings(second), song() + square(3000, 260) + song())
-  expect slow_gain_stays_near(out.gains[10 * second..], -9.0)
+  expect stays_near(out, 10_000, 23_000, -9.0, 0.5)
 }
 
 test "silence stops a guest's rise, which goes on afterward" {
@@ -190,13 +162,11 @@ test "silence stops a guest's rise, which goes on afterward" {
   out = level(default_settings(second), show)
   before = out.gains[16 * second - 1].slow
   expect out.gains[16 * second..26 * second].all(gain => gain.slow == before)
-  expect out.is_on_target(40)
+  expect is_on_target(out, 40)
 }
 
 // Each test below changes one setting, to a value on either side of its default.
 const usual = default_settings(second)
-
-fn Recording.slow_db_at(self, ms: Size) -> F64 { decibels(@gains[ms * second / 1000 - 1].slow) }
 
 test "the ceiling is the one that was set" {
   (ceiling_db, ceiling) = each((-20.0, 3276), (-0.5, 30_934))
@@ -257,7 +227,7 @@ test "silence is what's at the threshold that was set, or under it" {
   (silence_db, threshold) = each((-60.0, i16(32)), (-40.0, i16(327)))
   settings = Settings { ..usual, silence_db }
   expect level(settings, square(1000, threshold)).gains.all(gain => gain.slow == audio.unity)
-  expect level(settings, square(1000, threshold + 1)).slow_db_at(1000).is_near(2.94, 0.01)
+  expect db_at(level(settings, square(1000, threshold + 1)), 1000).is_near(2.94, 0.01)
 }
 
 test "the slow gain stops at the limits that were set" {
@@ -265,20 +235,20 @@ test "the slow gain stops at the limits that were set" {
   quick = Settings { ..usual, rise_db_per_second: 100.0, fall_db_per_second: 100.0 }
   boosted = level(Settings { ..quick, max_boost_db: limit_db }, square(1000, 150))
   cut = level(Settings { ..quick, max_cut_db: limit_db, target_db: -40.0 }, square(1000, 30_000))
-  expect boosted.slow_db_at(1000).is_near(limit_db, 0.001)
-  expect cut.slow_db_at(1000).is_near(-limit_db, 0.001)
+  expect db_at(boosted, 1000).is_near(limit_db, 0.001)
+  expect db_at(cut, 1000).is_near(-limit_db, 0.001)
 }
 
 test "the slow gain rises at the rate that was set" {
   rate = each(0.5, 10.0)
   out = level(Settings { ..usual, rise_db_per_second: rate }, square(1000, 800))
-  expect out.slow_db_at(1000).is_near(rate, 0.01)
+  expect db_at(out, 1000).is_near(rate, 0.01)
 }
 
 test "the slow gain falls at the rate that was set" {
   rate = each(0.5, 15.0)
   out = level(Settings { ..usual, fall_db_per_second: rate }, square(1000, 32_000))
-  expect out.slow_db_at(1000).is_near(-rate, 0.02)
+  expect db_at(out, 1000).is_near(-rate, 0.02)
 }
 
 test "the average follows a change of level with the time constant that was set" {
@@ -288,15 +258,15 @@ test "the average follows a change of level with the time constant that was set"
   // The first level is the target, and the second has four times its power. The meter lags 10 ms.
   out = level(settings, square(5000, 4125) + square(5000, 8250))
   power = 4.0 - 3.0 * (-1.0).exp()
-  expect out.slow_db_at(5010 + average_ms).is_near(-10.0 * power.log10(), 0.02)
+  expect db_at(out, 5010 + average_ms).is_near(-10.0 * power.log10(), 0.02)
 }
 
 test "a pause holds the gain for the time that was set, and no longer" {
   pause_ms = each(500, 6000)
   out = level(Settings { ..usual, pause_ms }, square(5000, 4125) + square(7000, 260))
-  held_db = out.slow_db_at(5020)
-  expect out.slow_db_at(5000 + pause_ms) == held_db
-  expect out.slow_db_at(5030 + pause_ms * 101 / 100) > held_db
+  held_db = db_at(out, 5020)
+  expect db_at(out, 5000 + pause_ms) == held_db
+  expect db_at(out, 5030 + pause_ms * 101 / 100) > held_db
 }
 
 // The program dies away to the level of the noise that follows it, as a word does in a room.
@@ -313,14 +283,14 @@ test "a pause holds the gain with a short average" {
   (average_ms, dying_ms) = each((5, 0), (100, 150), (200, 400))
   show = square(5000, 4125) + dying_away(dying_ms, 4125, 412) + square(3500, 412)
   out = level(Settings { ..usual, average_ms }, show)
-  expect out.slow_db_at(8500 + dying_ms) == out.slow_db_at(5020 + dying_ms)
+  expect db_at(out, 8500 + dying_ms) == db_at(out, 5020 + dying_ms)
 }
 
 test "with the shortest average and the fastest rise, the gain is up before a pause is recognized" {
   settings = Settings { ..usual, average_ms: 1, rise_db_per_second: 1000.0 }
   out = level(settings, square(10_000, 4125) + square(3000, 260))
-  expect out.slow_db_at(10_020).is_near(9.4, 0.1)
-  expect out.slow_db_at(13_000) == out.slow_db_at(10_020)
+  expect db_at(out, 10_020).is_near(9.4, 0.1)
+  expect db_at(out, 13_000) == db_at(out, 10_020)
 }
 
 // Checks each frame's slow gain against every earlier one's, so that a small excess adds up. The
@@ -463,15 +433,14 @@ test "the record doesn't depend on the chunks, with any settings" (
   sizes: List<u8>,
 ) {
   input = drawn.show(seed)
-  var chunks = List<List<Frame>>(), rest = input[..]
+  var chunks = List<Call>(), rest = input[..]
   for size in sizes {
-    chunks.push(copy rest.first_items(size))
+    chunks.push(:push(copy rest.first_items(size)))
     rest = rest[min(size, rest.size)..]
   }
 
-  chunks.push(copy rest)
-  var leveler = Leveler.new(dials.settings())
-  expect play(edit leveler, chunks) == level(dials.settings(), input)
+  chunks.push(:push(copy rest))
+  expect broadcast(dials.settings(), chunks) == level(dials.settings(), input)
 }
 
 type Cut = Int where 0 <= it <= 3000
@@ -479,8 +448,8 @@ type Cut = Int where 0 <= it <= 3000
 test "a flush keeps the slow gain and the average" (seed: u64, cut: Cut) {
   (settings, input) = (drawn.brisk_settings(seed), drawn.show(seed))
   var leveler = Leveler.new(settings)
-  first = play(edit leveler, [copy input[..cut]])
-  rest = play(edit leveler, [copy input[cut..]])
+  first = play(edit leveler, [:push(copy input[..cut])])
+  rest = play(edit leveler, [:push(copy input[cut..])])
   expect (first.gains + rest.gains).map(gain => gain.slow)
     == level(settings, input).gains.map(gain => gain.slow)
 }
@@ -492,11 +461,10 @@ test "with no lull and an average of 1.5 s or more, the output and the record ne
   for seed in u64(0)..80 {
     average_ms = [1500, 1501, 2500, 60_000][Int(seed % 4)]
     settings = Settings { ..drawn.brisk_settings(seed), average_ms, dead_air_ms: 1000 }
-    calls = [shows.Call.push(drawn.show(~seed))]
-      + drawn.patchy_show(settings, seed)
-      + drawn.cued_show(seed)
+    calls =
+      [Call.push(drawn.show(~seed))] + drawn.patchy_show(settings, seed) + drawn.cued_show(seed)
 
-    out = shows.broadcast(settings, drawn.without_lulls(settings, calls))
+    out = broadcast(settings, drawn.without_lulls(settings, calls))
     for at, frame in out.frames {
       gain = out.gains[at]
       for n in [Int(frame.left), Int(frame.right), Int(gain.slow), Int(gain.fast)] {

@@ -48,12 +48,12 @@ test "a changeover waits for sound before it rises" {
   ])
 
   expect stays_exactly_at(out, 9999, 12_000, -9.0)
-  expect stays_near(out, 12_050, 13_000, 12.0)
+  expect stays_near(out, 12_050, 13_000, 12.0, 0.1)
 }
 
 test "a changeover falls in silence" {
   out = broadcast(usual, [sound(10_000, 1040), :measured(-9.0), sound(2000, 30)])
-  expect stays_near(out, 10_050, 12_000, -9.0)
+  expect stays_near(out, 10_050, 12_000, -9.0, 0.1)
 }
 
 test "a cue leaves the frames that are still in the delay alone, and outlasts a flush" {
@@ -74,8 +74,8 @@ test "a quiet guest gets their gain back after an advertisement" {
   calls = [sound(10_000, 1040)] + ad() + [:live(0), sound(5000, 1040)]
   out = broadcast(usual, calls)
   expect db_at(out, 10_000).is_near(12.0, 0.1) and db_at(out, 10_020).is_near(2.0, 0.1)
-  expect stays_near(out, 10_050, 20_000, -9.0)
-  expect stays_near(out, 20_050, 25_000, 12.0)
+  expect stays_near(out, 10_050, 20_000, -9.0, 0.1)
+  expect stays_near(out, 20_050, 25_000, 12.0, 0.1)
 
   slow = broadcast(Settings { ..usual, changeover_db_per_second: 10.0 }, calls)
   expect db_at(slow, 11_000).is_near(2.0, 0.1) and db_at(slow, 12_000).is_near(-8.0, 0.1)
@@ -89,11 +89,11 @@ test "a loud host and a quiet caller each keep their own gain, until one is cued
 
   out = broadcast(usual, calls + [:fresh(15), sound(2000, 4125)])
   for start in [20_000, 24_000, 28_000] {
-    expect stays_near(out, start + 50, start + 2000, -6.0)
-    expect stays_near(out, start + 2050, start + 4000, 12.0)
+    expect stays_near(out, start + 50, start + 2000, -6.0, 0.1)
+    expect stays_near(out, start + 2050, start + 4000, 12.0, 0.1)
   }
 
-  expect stays_near(out, 32_050, 34_000, 0.0)
+  expect stays_near(out, 32_050, 34_000, 0.0, 0.1)
 }
 
 test "a pause's time waits while its source is off the air" {
@@ -102,7 +102,7 @@ test "a pause's time waits while its source is off the air" {
     [sound(10_000, 2067), sound(3000, 260)] + ad() + [:live(0), sound(8000, 260)],
   )
 
-  expect stays_near(out, 23_050, 24_100, 6.0)
+  expect stays_near(out, 23_050, 24_100, 6.0, 0.1)
   expect db_at(out, 26_000).is_near(11.0, 0.5)
 }
 
@@ -170,7 +170,7 @@ test "a changeover is over when the source is steered past it" {
 test "a hold keeps the gain through a fade, and the source learns nothing from it" {
   out = broadcast(usual, [sound(10_000, 11_600), :hold, fade(), :live(0), sound(5000, 11_600)])
   expect stays_exactly_at(out, 10_000, 22_200, -9.0)
-  expect stays_near(out, 22_200, 27_000, -9.0)
+  expect stays_near(out, 22_200, 27_000, -9.0, 0.1)
 }
 
 test "a changeover still finishes in a hold" {

@@ -77,10 +77,11 @@ test "a short sound starts the count again" {
 
 test "ticks break a silence only if they lift its 20 ms level over the threshold" {
   faint = broadcast(usual, [sound(10_000, 1040), crackle(8000, 1200)])
-  expect stays_near(faint, 10_000, 15_000, 12.0) and stays_near(faint, 15_050, 18_000, 0.0)
+  expect stays_near(faint, 10_000, 15_000, 12.0, 0.1)
+    and stays_near(faint, 15_050, 18_000, 0.0, 0.1)
 
   louder = broadcast(usual, [sound(10_000, 1040), crackle(8000, 1400)])
-  expect stays_near(louder, 10_000, 18_000, 12.0)
+  expect stays_near(louder, 10_000, 18_000, 12.0, 0.1)
 }
 
 test "a noisy pause is never dead air" {
@@ -100,7 +101,7 @@ test "dead air leaves the other sources alone" {
     sound(2000, 4125),
   ])
   expect db_at(out, 28_000) == 0.0
-  expect stays_near(out, 28_050, 30_000, 6.0) and stays_near(out, 30_050, 32_000, 0.0)
+  expect stays_near(out, 28_050, 30_000, 6.0, 0.1) and stays_near(out, 30_050, 32_000, 0.0, 0.1)
 }
 
 test "a source's 200 ms wait starts the count again, and isn't counted" {

@@ -1,4 +1,4 @@
-// Made-up shows, and a way to play one with its cues.
+// The tests' kit: made-up sounds, a way to play them with cues, and ways to read what came out.
 
 import ../leveler { Leveler }
 import ../src/audio { Frame, unity }
@@ -36,25 +36,44 @@ pub fn crackle(ms: Size, tick: i16) -> Call { sputter(ms, 799, 1, tick) }
 // All that came out, and the position of each cue that was refused.
 pub data Broadcast { frames: List<Frame>, gains: List<AppliedGain>, refused: List<Int> }
 
-// Makes each call on a new leveler, and then flushes.
-pub fn broadcast(settings: Settings, calls: [Call]) -> Broadcast {
+// Returns room for this many frames.
+pub fn buffers(size: Size) -> Broadcast {
+  Broadcast {
+    frames: List.filled(size, audio.zero_frame),
+    gains: List.filled(size, AppliedGain { slow: 0, fast: 0, total: 0 }),
+    refused: [],
+  }
+}
+
+// Makes each call and then flushes, and expects as many frames to come out as went in.
+pub fn play(edit station: Leveler, calls: [Call]) -> Broadcast {
   size = calls.sum(call => if call is :push(input) { input.size } else { 0 })
-  var frames = List.filled(size, audio.zero_frame)
-  var gains = List.filled(size, AppliedGain { slow: 0, fast: 0, total: 0 })
-  var station = Leveler.new(settings), count = 0, refused = List<Int>()
+  var out = buffers(size), count = 0
   for at, call in calls {
     match call {
-      :push(input) => count += station.push(input, edit frames[count..], edit gains[count..])
-      :flush => count += station.flush(edit frames[count..], edit gains[count..])
-      :measured(level_db) => station.cue_measured(level_db) catch :level_db { refused.push(at) }
-      :live(source) => station.cue_live(source, false) catch :source { refused.push(at) }
-      :fresh(source) => station.cue_live(source, true) catch :source { refused.push(at) }
+      :push(input) =>
+        count += station.push(input, edit out.frames[count..], edit out.gains[count..])
+      :flush => count += station.flush(edit out.frames[count..], edit out.gains[count..])
+      :measured(level_db) => station.cue_measured(level_db) catch :level_db { out.refused.push(at) }
+      :live(source) => station.cue_live(source, false) catch :source { out.refused.push(at) }
+      :fresh(source) => station.cue_live(source, true) catch :source { out.refused.push(at) }
       :hold => station.cue_hold()
     }
   }
 
-  expect count + station.flush(edit frames[count..], edit gains[count..]) == size
-  Broadcast { frames, gains, refused }
+  expect count + station.flush(edit out.frames[count..], edit out.gains[count..]) == size
+  out
+}
+
+// Plays the calls on a new leveler.
+pub fn broadcast(settings: Settings, calls: [Call]) -> Broadcast {
+  var station = Leveler.new(settings)
+  play(edit station, calls)
+}
+
+// Broadcasts one push.
+pub fn level(settings: Settings, input: [Frame]) -> Broadcast {
+  broadcast(settings, [:push(copy input)])
 }
 
 pub fn slow_gains(out: Broadcast, from_ms: Size, to_ms: Size) -> List<u32> {
@@ -64,10 +83,11 @@ pub fn slow_gains(out: Broadcast, from_ms: Size, to_ms: Size) -> List<u32> {
 // Returns the slow gain of the last frame before a time.
 pub fn db_at(out: Broadcast, ms: Size) -> F64 { decibels(out.gains[ms * second / 1000 - 1].slow) }
 
-pub fn stays_near(out: Broadcast, from_ms: Size, to_ms: Size, db: F64) -> Bool {
-  slow_gains(out, from_ms, to_ms).all(gain => decibels(gain).is_near(db, 0.1))
+pub fn stays_near(out: Broadcast, from_ms: Size, to_ms: Size, db: F64, margin_db: F64) -> Bool {
+  slow_gains(out, from_ms, to_ms).all(gain => decibels(gain).is_near(db, margin_db))
 }
 
+// Returns whether the slow gain doesn't move at all, and is within 0.1 dB of `db`.
 pub fn stays_exactly_at(out: Broadcast, from_ms: Size, to_ms: Size, db: F64) -> Bool {
   gains = slow_gains(out, from_ms, to_ms)
   decibels(gains[0]).is_near(db, 0.1) and gains.all(gain => gain == gains[0])

@@ -2,7 +2,7 @@
 
 import ../src/audio { Frame }
 import ../src/settings { default_settings }
-import ./shows { broadcast, second, square, stays_near }
+import ./shows { level, second, square, stays_near }
 
 const usual = default_settings(second)
 
@@ -11,5 +11,5 @@ test "the level is that of both channels together, whatever their phase" {
   input = square(5000, 4125)
     .map(frame => Frame { left: frame.left * i16(left), right: frame.right * i16(right) })
 
-  expect stays_near(broadcast(usual, [:push(input)]), 2000, 5000, db)
+  expect stays_near(level(usual, input), 2000, 5000, db, 0.1)
 }
