@@ -3,7 +3,7 @@ import ./src/settings { default_settings }
 import ./tests/drawn { Dials }
 import ./tests/model { Kind, Model }
 import ./tests/shows {
-  Broadcast, Call, broadcast, buffers, db_at, level, play, second, square, stays_near,
+  Broadcast, Call, broadcast, buffers, db_at, level, play, second, square, stays_near, usual,
 }
 
 // At this rate a frame is a millisecond, so short inputs outlast the delay.
@@ -80,7 +80,7 @@ fn tone(hertz: F64, peak: F64, frames: Size) -> List<Frame> {
 }
 
 test "a tone comes out at the target" {
-  out = level(default_settings(8000), tone(441.0, each(1500.0, 30_000.0), 64_000))
+  out = level(usual, tone(441.0, each(1500.0, 30_000.0), 64_000))
 
   // A sine whose RMS level is -18 dBFS peaks at 5834.
   expect out.frames[56_000..].map(frame => frame.peak()).max() is some(5820..=5850)
@@ -128,12 +128,12 @@ fn is_on_target(out: Broadcast, start: Size) -> Bool {
 }
 
 test "a quiet guest is on target 16 s after a loud song" {
-  out = level(default_settings(second), song() + each(Guest.all).talk(60))
+  out = level(usual, song() + each(Guest.all).talk(60))
   for start in 26..=68 { expect is_on_target(out, start) }
 }
 
 test "a steady quiet sound after a song is held for a pause, and is on target after 16 s" {
-  out = level(default_settings(second), song() + square(60_000, 1040))
+  out = level(usual, song() + square(60_000, 1040))
   expect stays_near(out, 10_000, 14_000, -9.0, 0.5)
   for start in 26..=68 { expect is_on_target(out, start) }
 }
@@ -147,26 +147,23 @@ test "sharp stresses can leave a guest behind a steady sound of the same level" 
 
 test "pauses hold the gain with only one word between them" {
   pauses = looped(square(3000, 260) + square(300, 2067), 33)
-  out = level(default_settings(second), square(10_000, 2067) + pauses)
+  out = level(usual, square(10_000, 2067) + pauses)
   expect stays_near(out, 10_000, 43_000, 6.0, 0.5)
 }
 
 test "a pause between two songs holds the gain" {
-  out = level(default_settings(second), song() + square(3000, 260) + song())
+  out = level(usual, song() + square(3000, 260) + song())
   expect stays_near(out, 10_000, 23_000, -9.0, 0.5)
 }
 
 test "silence stops a guest's rise, which goes on afterward" {
   guest = Guest.stressed
   show = song() + guest.talk(6) + square(10_000, 30) + guest.talk(16)
-  out = level(default_settings(second), show)
+  out = level(usual, show)
   before = out.gains[16 * second - 1].slow
   expect out.gains[16 * second..26 * second].all(gain => gain.slow == before)
   expect is_on_target(out, 40)
 }
-
-// Each test below changes one setting, to a value on either side of its default.
-const usual = default_settings(second)
 
 test "the ceiling is the one that was set" {
   (ceiling_db, ceiling) = each((-20.0, 3276), (-0.5, 30_934))

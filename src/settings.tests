@@ -1,10 +1,10 @@
-const usual = default_settings(48_000)
+const defaults = default_settings(48_000)
 
-expect usual.problem() is none
+expect defaults.problem() is none
 expect default_settings(44_100).frames_in(5) == 220
 
 test "every default is the one that the daemon was promised" {
-  expect usual == Settings {
+  expect defaults == Settings {
     sample_rate: 48_000,
     ceiling_db: -1.0,
     lookahead_ms: 5,
@@ -41,40 +41,41 @@ test "a setting that's out of range is named" {
   nan = F64.nan()
   for sample_rate in [999, 768_001] { expect Settings { sample_rate }.problem() == :sample_rate }
   for db in [-90.1, 0.1, nan] {
-    expect Settings { ..usual, ceiling_db: db }.problem() == :ceiling_db
+    expect Settings { ..defaults, ceiling_db: db }.problem() == :ceiling_db
   }
 
   for ms in [0, 1001] {
-    expect Settings { ..usual, lookahead_ms: ms }.problem() == :lookahead_ms
+    expect Settings { ..defaults, lookahead_ms: ms }.problem() == :lookahead_ms
   }
 
   for ms in [0, 60_001] {
-    expect Settings { ..usual, release_ms: ms }.problem() == :release_ms
+    expect Settings { ..defaults, release_ms: ms }.problem() == :release_ms
   }
 }
 
 test "a setting of the slow stage's that's out of range is named" {
   for db in [-90.1, 0.1, F64.nan()] {
-    expect Settings { ..usual, target_db: db }.problem() == :target_db
-    expect Settings { ..usual, silence_db: db }.problem() == :silence_db
+    expect Settings { ..defaults, target_db: db }.problem() == :target_db
+    expect Settings { ..defaults, silence_db: db }.problem() == :silence_db
   }
 
   for db in [-0.1, 42.1, F64.nan()] {
-    expect Settings { ..usual, max_boost_db: db }.problem() == :max_boost_db
-    expect Settings { ..usual, max_cut_db: db }.problem() == :max_cut_db
+    expect Settings { ..defaults, max_boost_db: db }.problem() == :max_boost_db
+    expect Settings { ..defaults, max_cut_db: db }.problem() == :max_cut_db
   }
 
   for db in [0.09, 1000.1, F64.nan()] {
-    expect Settings { ..usual, rise_db_per_second: db }.problem() == :rise_db_per_second
-    expect Settings { ..usual, fall_db_per_second: db }.problem() == :fall_db_per_second
-    expect Settings { ..usual, changeover_db_per_second: db }.problem() == :changeover_db_per_second
+    expect Settings { ..defaults, rise_db_per_second: db }.problem() == :rise_db_per_second
+    expect Settings { ..defaults, fall_db_per_second: db }.problem() == :fall_db_per_second
+    expect Settings { ..defaults, changeover_db_per_second: db }.problem()
+      == :changeover_db_per_second
   }
 
   for ms in [0, 60_001] {
-    expect Settings { ..usual, average_ms: ms }.problem() == :average_ms
+    expect Settings { ..defaults, average_ms: ms }.problem() == :average_ms
   }
 
   for ms in [-1, 60_001] {
-    expect Settings { ..usual, pause_ms: ms }.problem() == :pause_ms
+    expect Settings { ..defaults, pause_ms: ms }.problem() == :pause_ms
   }
 }

@@ -1,67 +1,52 @@
-const rate = 2000
-const usual = settings.default_settings(rate)
-
-fn SlowStage.gain_db(self) -> F64 { 20.0 * (F64(@gain()) / F64(unity)).log10() }
-
-// Plays a square wave whose RMS level is `db`, and returns the gain that it ends on, in decibels.
-fn SlowStage.hear_ms(edit self, db: F64, ms: Int) -> F64 {
-  size = i16((32_767.0 * 10.0.pow(db / 20.0)).floor().to_int() else panic("not a number"))
-  for i in 0..ms * rate / 1000 {
-    sample = if i % 2 == 0 { size } else { -size }
-    _ = @step(Frame { left: sample, right: -sample })
-  }
-
-  @gain_db()
-}
-
-fn SlowStage.hear(edit self, db: F64, seconds: Int) -> F64 { @hear_ms(db, seconds * 1000) }
+import ../tests/bare_stage { BareStage, bare_rate }
+import ../tests/shows { usual }
 
 test "a program is steered to the target" {
   db = each(-32.0, -24.0, -18.0, -9.0, 0.0)
-  var stage = SlowStage.new(usual)
+  var stage = BareStage.new(usual)
   expect (db + stage.hear(db, 10)).is_near(-18.0, 0.01)
 }
 
 test "it follows a change of level in either direction" {
-  var stage = SlowStage.new(usual)
+  var stage = BareStage.new(usual)
   for db in [-6.0, -30.0, -12.0] { expect (db + stage.hear(db, 20)).is_near(-18.0, 0.1) }
 }
 
 test "the gain moves at the rates that were set" {
-  var rising = SlowStage.new(usual), falling = SlowStage.new(usual)
+  var rising = BareStage.new(usual), falling = BareStage.new(usual)
   expect rising.hear(-32.0, 2).is_near(6.0, 0.05)
   expect falling.hear(0.0, 2).is_near(-12.0, 0.05)
 }
 
 test "the gain stops at its limits" {
-  var stage = SlowStage.new(Settings { ..usual, max_boost_db: 4.0, max_cut_db: 7.0 })
+  var stage = BareStage.new(Settings { ..usual, max_boost_db: 4.0, max_cut_db: 7.0 })
   expect stage.hear(-40.0, 10).is_near(4.0, 0.001)
   expect stage.hear(0.0, 10).is_near(-7.0, 0.001)
 }
 
 test "silence stops a rising gain at once" {
-  var stage = SlowStage.new(usual)
+  var stage = BareStage.new(usual)
   before = stage.hear(-32.0, 1)
   expect before > 2.0
   expect stage.hear(each(-200.0, -50.0), 10) == before
 }
 
 test "hiss isn't boosted, though its peaks are over the threshold" {
-  var stage = SlowStage.new(usual)
-  for i in 0..10 * rate {
+  var stage = BareStage.new(usual)
+  for i in 0..10 * bare_rate {
     expect stage.step(Frame { left: if i % 10 == 0 { 300 } else { 50 }, right: -50 }) == unity
   }
 }
 
 test "a program comes back from silence at the level where it left off" {
-  var stage = SlowStage.new(usual)
+  var stage = BareStage.new(usual)
   before = stage.hear(-24.0, 10)
   _ = stage.hear(-60.0, 30)
   expect stage.hear(-24.0, 1).is_near(before, 0.1)
 }
 
 test "noise that's over the threshold isn't pumped up, in any number of pauses" {
-  var stage = SlowStage.new(usual)
+  var stage = BareStage.new(usual)
   before = stage.hear(-24.0, 10)
   for _ in 0..5 {
     expect stage.hear(-42.0, 4).is_near(before, 0.1)
@@ -70,7 +55,7 @@ test "noise that's over the threshold isn't pumped up, in any number of pauses" 
 }
 
 test "a drop that outlasts a pause is a quieter program, and is brought up" {
-  var stage = SlowStage.new(usual)
+  var stage = BareStage.new(usual)
   _ = stage.hear(-10.0, 10)
   expect stage.hear(-30.0, 4).is_near(-8.0, 0.1)
   expect stage.hear(-30.0, 1) > -6.0
@@ -78,7 +63,7 @@ test "a drop that outlasts a pause is a quieter program, and is brought up" {
 }
 
 test "a pause holds the gain while a quieter program is still being brought up" {
-  var stage = SlowStage.new(usual)
+  var stage = BareStage.new(usual)
   _ = stage.hear(-9.0, 10)
   before = stage.hear(-30.0, each(3, 5))
   expect stage.hear(-46.0, 3).is_near(before, 0.1)
@@ -88,7 +73,7 @@ test "the sound between quiet words is a pause only if it's 15 dB under their lo
   (loud_ms, between_db, is_pause) =
     each((300, -34.0, false), (300, -36.0, true), (50, -40.0, false), (50, -42.0, true))
 
-  var stage = SlowStage.new(usual)
+  var stage = BareStage.new(usual)
   _ = stage.hear(-9.0, 10)
   _ = stage.hear(between_db, 3)
   before = stage.hear_ms(-20.0, loud_ms)
@@ -97,14 +82,14 @@ test "the sound between quiet words is a pause only if it's 15 dB under their lo
 }
 
 test "a sentence that trails off still gets a whole pause" {
-  var stage = SlowStage.new(usual)
+  var stage = BareStage.new(usual)
   _ = stage.hear(-24.0, 10)
   before = stage.hear(-30.0, 1)
   expect stage.hear(-42.0, 4).is_near(before, 0.1)
 }
 
 test "one word after a slightly overlong pause earns a whole new pause" {
-  var stage = SlowStage.new(usual)
+  var stage = BareStage.new(usual)
   _ = stage.hear(-24.0, 10)
   _ = stage.hear(-45.0, 5)
   before = stage.hear_ms(-24.0, 300)
@@ -112,15 +97,15 @@ test "one word after a slightly overlong pause earns a whole new pause" {
 }
 
 test "pauses can be turned off" {
-  var stage = SlowStage.new(Settings { ..usual, pause_ms: 0 })
+  var stage = BareStage.new(Settings { ..usual, pause_ms: 0 })
   _ = stage.hear(-10.0, 10)
   expect stage.hear(-30.0, 1) > -6.0
 }
 
 test "the gain is back within 1 dB a second after a knock of 50 ms" {
-  var stage = SlowStage.new(usual)
+  var stage = BareStage.new(usual)
   before = stage.hear(-30.0, 10)
-  for _ in 0..rate / 20 { _ = stage.step(Frame { left: 32_767, right: 32_767 }) }
+  for _ in 0..bare_rate / 20 { _ = stage.step(Frame { left: 32_767, right: 32_767 }) }
   for _ in 0..3 { expect stage.hear(-30.0, 1).is_near(before, 1.0) }
 }
 
@@ -143,7 +128,7 @@ test "knocks leave a guest no lower with a short average than with the default o
   others: List<Knock>,
 ) {
   average_ms = 10.0.pow(F64(step) / 10.0).round().to_int() else panic("not a number")
-  var short = SlowStage.new(Settings { ..usual, average_ms }), steady = SlowStage.new(usual)
+  var short = BareStage.new(Settings { ..usual, average_ms }), steady = BareStage.new(usual)
   db = F64(guest_db)
   expect short.hear(db, 10).is_near(steady.hear(db, 10), 0.01)
 
@@ -159,7 +144,7 @@ test "knocks leave a guest no lower with a short average than with the default o
 }
 
 test "a program that turns loud and stays loud is turned down at the full rate" {
-  var stage = SlowStage.new(usual)
+  var stage = BareStage.new(usual)
   before = stage.hear(-30.0, 10)
   expect stage.hear(-3.0, 2).is_near(before - 12.0, 0.1)
 }
@@ -181,15 +166,15 @@ const plain_word_ms = 300
 fn Phrase.ms(self) -> Int { @stress_ms + @words * (@gap_ms + plain_word_ms) }
 
 // Plays a phrase whose RMS level is `db`, and returns the gain that it ends on, in decibels.
-fn SlowStage.hear_phrase(edit self, db: F64, phrase: Phrase) -> F64 {
+fn hear_phrase(edit stage: BareStage, db: F64, phrase: Phrase) -> F64 {
   stress_energy = F64(phrase.stress_ms) * 10.0.pow(F64(phrase.stress_db) / 10.0)
   mean_power = (stress_energy + F64(phrase.words * plain_word_ms)) / F64(phrase.ms())
   word_db = db - 10.0 * mean_power.log10()
 
-  var gain = @hear_ms(word_db + F64(phrase.stress_db), phrase.stress_ms)
+  var gain = stage.hear_ms(word_db + F64(phrase.stress_db), phrase.stress_ms)
   for _ in 0..phrase.words {
-    _ = @hear_ms(if phrase.gap is :silent { -60.0 } else { db - 17.0 }, phrase.gap_ms)
-    gain = @hear_ms(word_db, plain_word_ms)
+    _ = stage.hear_ms(if phrase.gap is :silent { -60.0 } else { db - 17.0 }, phrase.gap_ms)
+    gain = stage.hear_ms(word_db, plain_word_ms)
   }
 
   gain
@@ -198,8 +183,8 @@ fn SlowStage.hear_phrase(edit self, db: F64, phrase: Phrase) -> F64 {
 // A program that's loud enough for a guest at -30 dBFS to be taken for a pause at first.
 type Song { db: Int where -14 <= it <= 0, pause_ms: Int where 0 <= it <= 8000 }
 
-fn Song.heard(self) -> SlowStage {
-  var stage = SlowStage.new(Settings { ..usual, pause_ms: @pause_ms })
+fn Song.heard(self) -> BareStage {
+  var stage = BareStage.new(Settings { ..usual, pause_ms: @pause_ms })
   _ = stage.hear(F64(@db), 10)
   stage
 }
@@ -214,12 +199,14 @@ test "speech is brought up about as promptly as a steady sound" (song: Song, phr
   while gain < 9.0 {
     expect spoken_ms <= steady_ms + 1500
     before = gain
-    gain = stage.hear_phrase(-30.0, phrase)
+    gain = hear_phrase(edit stage, -30.0, phrase)
     expect gain - before <= 3.001 * F64(phrase.ms()) / 1000.0
     spoken_ms += phrase.ms() - phrase.words * phrase.gap_ms
   }
 
-  for _ in 0..10 { expect stage.hear_phrase(-30.0, phrase).is_near(12.0, 3.0) }
+  for _ in 0..10 {
+    expect hear_phrase(edit stage, -30.0, phrase).is_near(12.0, 3.0)
+  }
 }
 
 // A pause in a program at -24 dBFS, and the word that ends it.
@@ -230,7 +217,7 @@ type Hesitation {
 }
 
 test "a word at the usual level earns a whole new pause" (hesitations: List<Hesitation>) {
-  var stage = SlowStage.new(usual)
+  var stage = BareStage.new(usual)
   before = stage.hear(-24.0, 10)
   for next in hesitations {
     expect stage.hear_ms(F64(next.noise_db), next.pause_ms).is_near(before, 0.5)

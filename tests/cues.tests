@@ -1,13 +1,11 @@
 import ../src/audio { unity }
-import ../src/settings { Settings, default_settings }
+import ../src/settings { Settings }
 import ./cue_model { CueModel, Event }
 import ./drawn { Dials }
 import ./shows {
   Broadcast, Call, broadcast, db_at, second, slow_gains, sound, square, stays_exactly_at,
-  stays_near,
+  stays_near, usual,
 }
-
-const usual = default_settings(second)
 
 // This takes 10 s.
 fn ad() -> List<Call> { [:measured(-9.0), sound(10_000, 11_600)] }

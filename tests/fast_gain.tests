@@ -1,10 +1,8 @@
 // How the fast gain comes down for a peak, and recovers.
 
 import ../src/audio { Frame }
-import ../src/settings { Settings, default_settings }
-import ./shows { broadcast, decibels, second, sound }
-
-const usual = default_settings(second)
+import ../src/settings { Settings }
+import ./shows { broadcast, decibels, sound, usual }
 
 test "the fast gain stays down and then recovers across a flush" {
   settings = Settings { ..usual, ceiling_db: -12.0, max_cut_db: 0.0 }

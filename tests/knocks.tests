@@ -1,7 +1,5 @@
-import ../src/settings { Settings, default_settings }
-import ./shows { Call, broadcast, db_at, decibels, second, sound, stays_exactly_at }
-
-const usual = default_settings(second)
+import ../src/settings { Settings }
+import ./shows { Call, broadcast, db_at, decibels, second, sound, stays_exactly_at, usual }
 
 // A guest who needs +12 dB talks for 10 s, and then knocks the microphone every 2 s for 2 minutes.
 fn expect_guest_comes_back(average_ms: Int, knock_ms: Size, margin_db: F64) {

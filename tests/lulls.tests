@@ -1,8 +1,6 @@
 import ../src/audio { Frame }
-import ../src/settings { Settings, default_settings }
-import ./shows { Call, broadcast, crackle, db_at, second, sound, sputter, stays_near }
-
-const usual = default_settings(second)
+import ../src/settings { Settings }
+import ./shows { Call, broadcast, crackle, db_at, sound, sputter, stays_near, usual }
 
 test "crackle doesn't use up the pause that follows it" {
   out = broadcast(usual, [sound(10_000, 2067), crackle(20_000, each(1400, 3000)), sound(3000, 260)])

@@ -1,9 +1,7 @@
 // How a pause is told from a quieter program.
 
-import ../src/settings { Settings, default_settings }
-import ./shows { broadcast, db_at, second, sound, stays_exactly_at }
-
-const usual = default_settings(second)
+import ../src/settings { Settings }
+import ./shows { broadcast, db_at, sound, stays_exactly_at, usual }
 
 test "a long average makes a pause of a drop that the default one follows" {
   calls = [sound(10_000, 11_600), sound(6000, 4125), sound(3000, 1200)]

@@ -3,10 +3,12 @@
 import ../leveler { Leveler }
 import ../src/audio { Frame, unity }
 import ../src/fast_stage { AppliedGain }
-import ../src/settings { Settings }
+import ../src/settings { Settings, default_settings }
 
 // Sounds are 200 Hz square waves, with this many frames in a second.
 pub const second = 8000
+
+pub const usual = default_settings(second)
 
 pub fn square(ms: Size, size: i16) -> List<Frame> {
   List.filled_by(ms * second / 1000, i => {

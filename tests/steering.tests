@@ -1,10 +1,7 @@
 // How the slow stage steers a live program to the target.
 
 import ../src/audio { Frame }
-import ../src/settings { default_settings }
-import ./shows { level, second, square, stays_near }
-
-const usual = default_settings(second)
+import ./shows { level, square, stays_near, usual }
 
 test "the level is that of both channels together, whatever their phase" {
   (left, right, db) = each((1, 0, 3.0), (0, 1, 3.0), (1, -1, 0.0))
