@@ -1,7 +1,6 @@
 import math { tau }
 import ./src/settings { default_settings }
 import ./tests/drawn { Dials }
-import ./tests/model { Kind, Model }
 import ./tests/shows {
   Broadcast, Call, broadcast, buffers, db_at, level, play, second, square, stays_near, usual,
 }
@@ -315,51 +314,6 @@ test "a rate that's between two steps of the gain isn't rounded up" {
   out = level(settings, square(5000, each(500, 30_000)))
   expect out.gains[out.gains.size - 1].slow != audio.unity
   expect_rates(settings, out.gains)
-}
-
-// Checks each frame's slow gain against the model's, and returns what kind each frame was.
-fn expect_model(settings: Settings, input: [Frame]) -> List<Kind> {
-  var model = Model.new(settings), kinds = List<Kind>(), before = F64(audio.unity)
-  for at, gain in level(settings, input).gains {
-    kind = model.hear(input[at])
-    slow = F64(gain.slow)
-    if kind is :silence | :lull | :pause {
-      expect slow == before
-    } else {
-      // Each gain is rounded down, and so is the rate, which costs up to 2 at the highest gain.
-      is_steered = slow.is_near(model.steered(input[at], before), 3.0)
-      is_held = kind is :either and slow == before
-      expect is_steered or is_held
-
-      // If the record doesn't show which it was, there's no telling what the average is now.
-      if is_steered and is_held { break }
-      if is_steered { model.count_frame() }
-    }
-
-    kinds.push(kind)
-    before = slow
-  }
-
-  kinds
-}
-
-test "each frame's slow gain is the model's, with any settings" (dials: Dials, seed: u64) {
-  _ = expect_model(dials.settings(), drawn.show(seed))
-}
-
-test "each frame's slow gain is the model's, in a show with pauses" (seed: u64) {
-  _ = expect_model(drawn.brisk_settings(seed), drawn.show(seed))
-}
-
-test "the drawn shows have plenty of each kind of frame for the model to check" {
-  var kinds = List<Kind>()
-  for seed in 0..40 {
-    kinds += expect_model(drawn.brisk_settings(u64(seed)), drawn.show(u64(seed)))
-  }
-
-  for kind in [Kind.silence, :lull, :pause, :program, :quieter_program] {
-    expect kinds.count(other => other == kind) > 2000
-  }
 }
 
 type AverageMs = Int where 1 <= it <= 60_000

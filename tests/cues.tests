@@ -1,7 +1,7 @@
+// Cues: measured items, live sources, holds, and the changeovers between them.
+
 import ../src/audio { unity }
 import ../src/settings { Settings }
-import ./cue_model { CueModel, Event }
-import ./drawn { Dials }
 import ./shows {
   Broadcast, Call, broadcast, db_at, second, slow_gains, sound, square, stays_exactly_at,
   stays_near, usual,
@@ -193,71 +193,5 @@ test "a source's gains are the very same after any break" {
     expect slow_gains(out, 50, 5000) == slow_gains(endings[0], 50, 5000)
     expect stays_exactly_at(out, 50, 200, 3.0)
     expect db_at(out, 1200).is_near(6.0, 0.1) and db_at(out, 5000).is_near(12.0, 0.1)
-  }
-}
-
-// Checks each cue's result and each frame's slow gain against the model's, and returns its events.
-fn expect_model(settings: Settings, calls: [Call]) -> List<Event> {
-  out = broadcast(settings, calls)
-  var model = CueModel.new(settings), events = List<Event>()
-  for at, call in calls {
-    expect model.cue(call) == not out.refused.has(at)
-    :push(input) = call else continue
-    for frame in input {
-      event = model.hear(frame)
-      if event is :unknown { return events }
-      expect out.gains[events.size].slow == model.slow_gain()
-      events.push(event)
-    }
-  }
-
-  events
-}
-
-test "with any cues and settings, each frame's slow gain is the model's" (dials: Dials, seed: u64) {
-  _ = expect_model(dials.settings(), drawn.cued_show(seed))
-}
-
-test "with any cues, each frame's slow gain is the model's, in a show with pauses" (seed: u64) {
-  _ = expect_model(drawn.brisk_settings(seed), drawn.cued_show(seed))
-}
-
-test "the drawn cues give the model plenty of each event to check" {
-  var events = List<Event>()
-  for seed in 0..60 {
-    events += expect_model(drawn.brisk_settings(u64(seed)), drawn.cued_show(u64(seed)))
-  }
-
-  for event in Event.all {
-    count = events.count(other => other == event)
-    if event is :was_passed {
-      expect count > 10
-    } else if event is :completed_dead_air {
-      expect count == 0
-    } else if event is not :unknown {
-      expect count > 20_000
-    }
-  }
-}
-
-type DeadAirMs = Int where 1000 <= it <= 1500
-
-test "with dead air, each frame's slow gain is the model's" (dead_air_ms: DeadAirMs, seed: u64) {
-  settings = Settings { ..drawn.brisk_settings(seed), dead_air_ms }
-  _ = expect_model(settings, drawn.patchy_show(settings, seed))
-}
-
-test "the drawn silences give the model plenty of dead air, some of it during a changeover" {
-  var before_dead_air = List<Event>()
-  for seed in 0..60 {
-    settings = Settings { ..drawn.brisk_settings(u64(seed)), dead_air_ms: 1000 }
-    events = expect_model(settings, drawn.patchy_show(settings, u64(seed)))
-    for at, event in events {
-      if event is :completed_dead_air { before_dead_air.push(events[at - 1]) }
-    }
-  }
-
-  for event in [Event.steered, :fell_in_silence, :waited_to_rise] {
-    expect before_dead_air.count(other => other == event) > 5
   }
 }

@@ -1,3 +1,5 @@
+// Dead air, which starts a live source afresh.
+
 import ../leveler { Leveler }
 import ../src/settings { Settings }
 import ./drawn
