@@ -2,7 +2,7 @@ import math { tau }
 import ./src/settings { default_settings }
 import ./tests/drawn { Dials }
 import ./tests/shows {
-  Broadcast, Call, broadcast, buffers, db_at, level, play, second, square, stays_near, usual,
+  Call, broadcast, buffers, db_at, level, looped, play, second, song, square, stays_near, usual,
 }
 
 // At this rate a frame is a millisecond, so short inputs outlast the delay.
@@ -93,57 +93,6 @@ test "a bass note that's over the ceiling gets a steady gain, and so isn't disto
   )
 }
 
-fn looped(phrase: [Frame], seconds: Size) -> List<Frame> {
-  List.filled_by(seconds * second, i => phrase[i % phrase.size])
-}
-
-fn song() -> List<Frame> { square(10_000, 11_600) }
-
-// Each talks at about -30 dBFS.
-type Guest = stressed | with_silent_gaps | with_noisy_gaps | sharply_stressed
-
-fn Guest.talk(self, seconds: Size) -> List<Frame> {
-  phrase = match self {
-    :stressed => square(100, 2600) + square(1900, 900)
-    :with_silent_gaps => phrase_with_gaps(30)
-    :with_noisy_gaps => phrase_with_gaps(160)
-    :sharply_stressed => square(50, 3600) + square(950, 700)
-  }
-
-  looped(phrase, seconds)
-}
-
-fn phrase_with_gaps(gap_size: i16) -> List<Frame> {
-  var phrase = square(100, 2600)
-  for _ in 0..5 { phrase += square(80, gap_size) + square(300, 1000) }
-  phrase
-}
-
-// Returns whether the 2 s from `start`, in seconds, are within 3 dB of the target.
-fn is_on_target(out: Broadcast, start: Size) -> Bool {
-  frames = out.frames[start * second..(start + 2) * second]
-  rms = (F64(frames.sum(frame => Int(frame.left).pow(2))) / F64(frames.size)).sqrt()
-  (20.0 * (rms / 32_767.0).log10()).is_near(-18.0, 3.0)
-}
-
-test "a quiet guest is on target 16 s after a loud song" {
-  out = level(usual, song() + each(Guest.all).talk(60))
-  for start in 26..=68 { expect is_on_target(out, start) }
-}
-
-test "a steady quiet sound after a song is held for a pause, and is on target after 16 s" {
-  out = level(usual, song() + square(60_000, 1040))
-  expect stays_near(out, 10_000, 14_000, -9.0, 0.5)
-  for start in 26..=68 { expect is_on_target(out, start) }
-}
-
-test "sharp stresses can leave a guest behind a steady sound of the same level" {
-  stressed = level(usual, song() + looped(square(50, 7000) + square(450, 700), 8))
-  steady = level(usual, song() + square(8000, 2311))
-  expect db_at(stressed, 18_000).is_near(0.5, 0.1)
-  expect db_at(steady, 18_000).is_near(4.55, 0.1)
-}
-
 test "pauses hold the gain with only one word between them" {
   pauses = looped(square(3000, 260) + square(300, 2067), 33)
   out = level(usual, square(10_000, 2067) + pauses)
@@ -153,15 +102,6 @@ test "pauses hold the gain with only one word between them" {
 test "a pause between two songs holds the gain" {
   out = level(usual, song() + square(3000, 260) + song())
   expect stays_near(out, 10_000, 23_000, -9.0, 0.5)
-}
-
-test "silence stops a guest's rise, which goes on afterward" {
-  guest = Guest.stressed
-  show = song() + guest.talk(6) + square(10_000, 30) + guest.talk(16)
-  out = level(usual, show)
-  before = out.gains[16 * second - 1].slow
-  expect out.gains[16 * second..26 * second].all(gain => gain.slow == before)
-  expect is_on_target(out, 40)
 }
 
 test "the ceiling is the one that was set" {

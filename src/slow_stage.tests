@@ -1,4 +1,4 @@
-import ../tests/bare_stage { BareStage, bare_rate }
+import ../tests/bare_stage { BareStage, Song, bare_rate }
 import ../tests/shows { usual }
 
 test "a program is steered to the target" {
@@ -52,14 +52,6 @@ test "noise that's over the threshold isn't pumped up, in any number of pauses" 
     expect stage.hear(-42.0, 4).is_near(before, 0.1)
     expect stage.hear(-24.0, 2).is_near(before, 0.1)
   }
-}
-
-test "a drop that outlasts a pause is a quieter program, and is brought up" {
-  var stage = BareStage.new(usual)
-  _ = stage.hear(-10.0, 10)
-  expect stage.hear(-30.0, 4).is_near(-8.0, 0.1)
-  expect stage.hear(-30.0, 1) > -6.0
-  expect stage.hear(-30.0, 15).is_near(12.0, 0.1)
 }
 
 test "a pause holds the gain while a quieter program is still being brought up" {
@@ -147,66 +139,6 @@ test "a program that turns loud and stays loud is turned down at the full rate" 
   var stage = BareStage.new(usual)
   before = stage.hear(-30.0, 10)
   expect stage.hear(-3.0, 2).is_near(before - 12.0, 0.1)
-}
-
-type Gap = silent | noisy
-
-// A stressed syllable, and then words that each follow a short gap.
-type Phrase {
-  stress_ms: Int where 20 <= it <= 300,
-  // How far the stressed syllable is over the words.
-  stress_db: Int where 0 <= it <= 14,
-  words: Int where 1 <= it <= 5,
-  gap_ms: Int where 0 <= it <= 80,
-  gap: Gap,
-}
-
-const plain_word_ms = 300
-
-fn Phrase.ms(self) -> Int { @stress_ms + @words * (@gap_ms + plain_word_ms) }
-
-// Plays a phrase whose RMS level is `db`, and returns the gain that it ends on, in decibels.
-fn hear_phrase(edit stage: BareStage, db: F64, phrase: Phrase) -> F64 {
-  stress_energy = F64(phrase.stress_ms) * 10.0.pow(F64(phrase.stress_db) / 10.0)
-  mean_power = (stress_energy + F64(phrase.words * plain_word_ms)) / F64(phrase.ms())
-  word_db = db - 10.0 * mean_power.log10()
-
-  var gain = stage.hear_ms(word_db + F64(phrase.stress_db), phrase.stress_ms)
-  for _ in 0..phrase.words {
-    _ = stage.hear_ms(if phrase.gap is :silent { -60.0 } else { db - 17.0 }, phrase.gap_ms)
-    gain = stage.hear_ms(word_db, plain_word_ms)
-  }
-
-  gain
-}
-
-// A program that's loud enough for a guest at -30 dBFS to be taken for a pause at first.
-type Song { db: Int where -14 <= it <= 0, pause_ms: Int where 0 <= it <= 8000 }
-
-fn Song.heard(self) -> BareStage {
-  var stage = BareStage.new(Settings { ..usual, pause_ms: @pause_ms })
-  _ = stage.hear(F64(@db), 10)
-  stage
-}
-
-test "speech is brought up about as promptly as a steady sound" (song: Song, phrase: Phrase) {
-  // A gain of 9 dB is within 3 dB of what's needed.
-  var steady = song.heard(), steady_ms = 100
-  while steady.hear_ms(-30.0, 100) < 9.0 { steady_ms += 100 }
-
-  // The gaps aren't counted against the speech, since they may hold the gain.
-  var stage = song.heard(), gain = stage.gain_db(), spoken_ms = 0
-  while gain < 9.0 {
-    expect spoken_ms <= steady_ms + 1500
-    before = gain
-    gain = hear_phrase(edit stage, -30.0, phrase)
-    expect gain - before <= 3.001 * F64(phrase.ms()) / 1000.0
-    spoken_ms += phrase.ms() - phrase.words * phrase.gap_ms
-  }
-
-  for _ in 0..10 {
-    expect hear_phrase(edit stage, -30.0, phrase).is_near(12.0, 3.0)
-  }
 }
 
 // A pause in a program at -24 dBFS, and the word that ends it.

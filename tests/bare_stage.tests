@@ -4,7 +4,7 @@
 import ../src/audio { Frame }
 import ../src/settings { Settings }
 import ../src/slow_stage { SlowStage }
-import ./shows { decibels }
+import ./shows { decibels, usual }
 
 pub const bare_rate = 2000
 
@@ -31,3 +31,12 @@ pub fn BareStage.hear_ms(edit self, db: F64, ms: Int) -> F64 {
 }
 
 pub fn BareStage.hear(edit self, db: F64, seconds: Int) -> F64 { @hear_ms(db, seconds * 1000) }
+
+// A program that's loud enough for a guest at -30 dBFS to be taken for a pause at first.
+pub data Song { db: Int where -14 <= it <= 0, pause_ms: Int where 0 <= it <= 8000 }
+
+pub fn Song.heard(self) -> BareStage {
+  var stage = BareStage.new(Settings { ..usual, pause_ms: @pause_ms })
+  _ = stage.hear(F64(@db), 10)
+  stage
+}

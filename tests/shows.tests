@@ -17,6 +17,13 @@ pub fn square(ms: Size, size: i16) -> List<Frame> {
   })
 }
 
+pub fn looped(phrase: [Frame], seconds: Size) -> List<Frame> {
+  List.filled_by(seconds * second, i => phrase[i % phrase.size])
+}
+
+// This takes 10 s, and needs a gain of -9 dB.
+pub fn song() -> List<Frame> { square(10_000, 11_600) }
+
 pub fn decibels(gain: u32) -> F64 { 20.0 * (F64(gain) / F64(unity)).log10() }
 
 // One call that the daemon makes.
