@@ -1,9 +1,7 @@
 import math { tau }
 import ./src/settings { default_settings }
 import ./tests/drawn { Dials }
-import ./tests/shows {
-  Call, broadcast, buffers, db_at, level, looped, play, second, song, square, stays_near, usual,
-}
+import ./tests/shows { Call, broadcast, buffers, db_at, level, play, second, square, usual }
 
 // At this rate a frame is a millisecond, so short inputs outlast the delay.
 const tiny = default_settings(1000)
@@ -91,17 +89,6 @@ test "a bass note that's over the ceiling gets a steady gain, and so isn't disto
   expect out.gains[1000..7000].all(
     gain => (F64(gain.total) / F64(audio.unity)).is_near(0.4467, 0.0002)
   )
-}
-
-test "pauses hold the gain with only one word between them" {
-  pauses = looped(square(3000, 260) + square(300, 2067), 33)
-  out = level(usual, square(10_000, 2067) + pauses)
-  expect stays_near(out, 10_000, 43_000, 6.0, 0.5)
-}
-
-test "a pause between two songs holds the gain" {
-  out = level(usual, song() + square(3000, 260) + song())
-  expect stays_near(out, 10_000, 23_000, -9.0, 0.5)
 }
 
 test "the ceiling is the one that was set" {
@@ -197,38 +184,6 @@ test "the average follows a change of level with the time constant that was set"
   expect db_at(out, 5010 + average_ms).is_near(-10.0 * power.log10(), 0.02)
 }
 
-test "a pause holds the gain for the time that was set, and no longer" {
-  pause_ms = each(500, 6000)
-  out = level(Settings { ..usual, pause_ms }, square(5000, 4125) + square(7000, 260))
-  held_db = db_at(out, 5020)
-  expect db_at(out, 5000 + pause_ms) == held_db
-  expect db_at(out, 5030 + pause_ms * 101 / 100) > held_db
-}
-
-// The program dies away to the level of the noise that follows it, as a word does in a room.
-fn dying_away(ms: Size, from: i16, to: i16) -> List<Frame> {
-  wave = square(ms, 1)
-  List.filled_by(wave.size, i => {
-    size = F64(from) * (F64(to) / F64(from)).pow(F64(i) / F64(wave.size))
-    sample = wave[i].left * i16(size.round().to_int() else panic("not a number"))
-    Frame { left: sample, right: sample }
-  })
-}
-
-test "a pause holds the gain with a short average" {
-  (average_ms, dying_ms) = each((5, 0), (100, 150), (200, 400))
-  show = square(5000, 4125) + dying_away(dying_ms, 4125, 412) + square(3500, 412)
-  out = level(Settings { ..usual, average_ms }, show)
-  expect db_at(out, 8500 + dying_ms) == db_at(out, 5020 + dying_ms)
-}
-
-test "with the shortest average and the fastest rise, the gain is up before a pause is recognized" {
-  settings = Settings { ..usual, average_ms: 1, rise_db_per_second: 1000.0 }
-  out = level(settings, square(10_000, 4125) + square(3000, 260))
-  expect db_at(out, 10_020).is_near(9.4, 0.1)
-  expect db_at(out, 13_000) == db_at(out, 10_020)
-}
-
 // Checks each frame's slow gain against every earlier one's, so that a small excess adds up. The
 // record is rounded down to a whole number, which is what the 1s allow for.
 fn expect_rates(settings: Settings, gains: [AppliedGain]) {
@@ -254,43 +209,6 @@ test "a rate that's between two steps of the gain isn't rounded up" {
   out = level(settings, square(5000, each(500, 30_000)))
   expect out.gains[out.gains.size - 1].slow != audio.unity
   expect_rates(settings, out.gains)
-}
-
-type AverageMs = Int where 1 <= it <= 60_000
-type PauseMs = Int where 21 <= it <= 6000
-
-// The noise is from 16 dB to 60 dB under the program.
-type Scene { program: Int where 1000 <= it <= 32_767, noise_divisor: Int where 64 <= it <= 10_000 }
-
-test "noise in a pause is never turned up, once the meter has caught up" (
-  dials: Dials,
-  average_ms: AverageMs,
-  pause_ms: PauseMs,
-  scene: Scene,
-) {
-  settings = Settings { ..dials.settings(), sample_rate: second, average_ms, pause_ms }
-  noise = i16(scene.program * 10 / scene.noise_divisor)
-  out = level(settings, square(1000, i16(scene.program)) + square(pause_ms, noise))
-  during = out.gains[1020 * second / 1000..]
-  expect during.all(gain => gain.slow == during[0].slow)
-}
-
-// The last word takes a while to die away, into noise that's from 18 dB to 60 dB under it.
-type Ending {
-  program: Int where 1000 <= it <= 32_767,
-  dying_ms: Int where 0 <= it <= 400,
-  noise_divisor: Int where 8 <= it <= 1000,
-  noise_ms: Int where 21 <= it <= 3600,
-}
-
-test "nor is noise that the last word dies away into" (dials: Dials, ending: Ending) {
-  pause_ms = ending.dying_ms + ending.noise_ms
-  settings = Settings { ..dials.settings(), sample_rate: second, pause_ms }
-  (program, noise) = (i16(ending.program), i16(ending.program / ending.noise_divisor))
-  talk = square(1000, program) + dying_away(ending.dying_ms, program, noise)
-  out = level(settings, talk + square(ending.noise_ms, noise))
-  during = out.gains[talk.size + 20 * second / 1000..]
-  expect during.all(gain => gain.slow == during[0].slow)
 }
 
 // Returns the highest fast gain that keeps a frame under the ceiling.

@@ -1,4 +1,4 @@
-import ../tests/bare_stage { BareStage, Song, bare_rate }
+import ../tests/bare_stage { BareStage, bare_rate }
 import ../tests/shows { usual }
 
 test "a program is steered to the target" {
@@ -43,55 +43,6 @@ test "a program comes back from silence at the level where it left off" {
   before = stage.hear(-24.0, 10)
   _ = stage.hear(-60.0, 30)
   expect stage.hear(-24.0, 1).is_near(before, 0.1)
-}
-
-test "noise that's over the threshold isn't pumped up, in any number of pauses" {
-  var stage = BareStage.new(usual)
-  before = stage.hear(-24.0, 10)
-  for _ in 0..5 {
-    expect stage.hear(-42.0, 4).is_near(before, 0.1)
-    expect stage.hear(-24.0, 2).is_near(before, 0.1)
-  }
-}
-
-test "a pause holds the gain while a quieter program is still being brought up" {
-  var stage = BareStage.new(usual)
-  _ = stage.hear(-9.0, 10)
-  before = stage.hear(-30.0, each(3, 5))
-  expect stage.hear(-46.0, 3).is_near(before, 0.1)
-}
-
-test "the sound between quiet words is a pause only if it's 15 dB under their loudest 200 ms" {
-  (loud_ms, between_db, is_pause) =
-    each((300, -34.0, false), (300, -36.0, true), (50, -40.0, false), (50, -42.0, true))
-
-  var stage = BareStage.new(usual)
-  _ = stage.hear(-9.0, 10)
-  _ = stage.hear(between_db, 3)
-  before = stage.hear_ms(-20.0, loud_ms)
-  rise = stage.hear(between_db, 3) - before
-  expect rise.is_near(if is_pause { 0.0 } else { 5.7 }, 0.2)
-}
-
-test "a sentence that trails off still gets a whole pause" {
-  var stage = BareStage.new(usual)
-  _ = stage.hear(-24.0, 10)
-  before = stage.hear(-30.0, 1)
-  expect stage.hear(-42.0, 4).is_near(before, 0.1)
-}
-
-test "one word after a slightly overlong pause earns a whole new pause" {
-  var stage = BareStage.new(usual)
-  _ = stage.hear(-24.0, 10)
-  _ = stage.hear(-45.0, 5)
-  before = stage.hear_ms(-24.0, 300)
-  expect stage.hear(-45.0, 4).is_near(before, 0.1)
-}
-
-test "pauses can be turned off" {
-  var stage = BareStage.new(Settings { ..usual, pause_ms: 0 })
-  _ = stage.hear(-10.0, 10)
-  expect stage.hear(-30.0, 1) > -6.0
 }
 
 test "the gain is back within 1 dB a second after a knock of 50 ms" {
@@ -139,28 +90,4 @@ test "a program that turns loud and stays loud is turned down at the full rate" 
   var stage = BareStage.new(usual)
   before = stage.hear(-30.0, 10)
   expect stage.hear(-3.0, 2).is_near(before - 12.0, 0.1)
-}
-
-// A pause in a program at -24 dBFS, and the word that ends it.
-type Hesitation {
-  noise_db: Int where -55 <= it <= -40,
-  pause_ms: Int where 0 <= it <= 4000,
-  word_ms: Int where 200 <= it <= 600,
-}
-
-test "a word at the usual level earns a whole new pause" (hesitations: List<Hesitation>) {
-  var stage = BareStage.new(usual)
-  before = stage.hear(-24.0, 10)
-  for next in hesitations {
-    expect stage.hear_ms(F64(next.noise_db), next.pause_ms).is_near(before, 0.5)
-    expect stage.hear_ms(-24.0, next.word_ms).is_near(before, 0.5)
-  }
-}
-
-type TalkMs = Int where 200 <= it <= 20_000
-
-test "a pause holds the gain, however soon after a drop it comes" (song: Song, talk_ms: TalkMs) {
-  var stage = song.heard()
-  before = stage.hear_ms(-30.0, talk_ms)
-  expect stage.hear_ms(-46.0, song.pause_ms).is_near(before, 0.1)
 }

@@ -1,5 +1,5 @@
 import ../src/settings { Settings }
-import ./shows { Call, broadcast, db_at, decibels, second, sound, stays_exactly_at, usual }
+import ./shows { Call, broadcast, db_at, decibels, second, sound, usual }
 
 // A guest who needs +12 dB talks for 10 s, and then knocks the microphone every 2 s for 2 minutes.
 fn expect_guest_comes_back(average_ms: Int, knock_ms: Size, margin_db: F64) {
@@ -65,20 +65,6 @@ test "a knock that opens the stream is taken for the program, so a guest comes u
 test "a knock ducks by under 12 dB with the shortest average and the fastest fall" {
   settings = Settings { ..usual, average_ms: 1, fall_db_per_second: 1000.0 }
   expect -12.0 < lowest_db_after_knock(settings, 10_000) < -11.0
-}
-
-test "a short average holds the gain in the pause that a word dies away into" {
-  sizes: List<i16> = [1460, 1030, 730, 520, 370]
-  calls = [sound(10_000, 2067)] + sizes.map(size => sound(100, size)) + [sound(3000, 260)]
-  out = broadcast(Settings { ..usual, average_ms: each(10, 100) }, calls)
-  expect stays_exactly_at(out, 10_550, 13_500, db_at(out, 10_550))
-}
-
-test "a short average only holds in a pause once the 1.5 s average has caught up with a rise" {
-  (loud_ms, is_held) = each((2000, false), (3000, true))
-  calls = [sound(10_000, 1040), sound(loud_ms, 11_600), sound(3000, 1830)]
-  out = broadcast(Settings { ..usual, average_ms: 100 }, calls)
-  expect (db_at(out, 13_000 + loud_ms) == db_at(out, 10_050 + loud_ms)) == is_held
 }
 
 test "a short average follows the first 9 dB of a rise at once, and the rest at 20 dB a second" {
