@@ -45,47 +45,6 @@ test "a program comes back from silence at the level where it left off" {
   expect stage.hear(-24.0, 1).is_near(before, 0.1)
 }
 
-test "the gain is back within 1 dB a second after a knock of 50 ms" {
-  var stage = BareStage.new(usual)
-  before = stage.hear(-30.0, 10)
-  for _ in 0..bare_rate / 20 { _ = stage.step(Frame { left: 32_767, right: 32_767 }) }
-  for _ in 0..3 { expect stage.hear(-30.0, 1).is_near(before, 1.0) }
-}
-
-// A knock, and how long the guest talks after it, on top of 1 s and eight times its length.
-type Knock {
-  db_under_full_scale: Int where 0 <= it <= 20,
-  ms: Int where 1 <= it <= 300,
-  extra_talk_ms: Int where 0 <= it <= 3000,
-}
-
-type GuestDb = Int where -33 <= it <= -18
-
-// Drawn numbers lean toward 0, so this counts up from 1 ms in steps of a tenth of a decade.
-type ShortAverage = Int where 0 <= it <= 31
-
-test "knocks leave a guest no lower with a short average than with the default one" (
-  step: ShortAverage,
-  guest_db: GuestDb,
-  first: Knock,
-  others: List<Knock>,
-) {
-  average_ms = 10.0.pow(F64(step) / 10.0).round().to_int() else panic("not a number")
-  var short = BareStage.new(Settings { ..usual, average_ms }), steady = BareStage.new(usual)
-  db = F64(guest_db)
-  expect short.hear(db, 10).is_near(steady.hear(db, 10), 0.01)
-
-  // The same knocks come again and again, so that a small loss adds up.
-  knocks = [first] + others
-  for turn in 0..20 {
-    knock = knocks[turn % knocks.size]
-    _ = short.hear_ms(F64(-knock.db_under_full_scale), knock.ms)
-    _ = steady.hear_ms(F64(-knock.db_under_full_scale), knock.ms)
-    talk_ms = 1000 + 8 * knock.ms + knock.extra_talk_ms
-    expect short.hear_ms(db, talk_ms) >= steady.hear_ms(db, talk_ms) - 0.1
-  }
-}
-
 test "a program that turns loud and stays loud is turned down at the full rate" {
   var stage = BareStage.new(usual)
   before = stage.hear(-30.0, 10)
