@@ -1,18 +1,29 @@
 // The tests' kit: made-up sounds, a way to play them with cues, and ways to read what came out.
 
+import math { tau }
 import ../leveler { Leveler }
 import ../src/audio { Frame, unity }
 import ../src/fast_stage { AppliedGain }
 import ../src/settings { Settings, default_settings }
 
-// Sounds are 200 Hz square waves, with this many frames in a second.
+// Sounds have this many frames in a second.
 pub const second = 8000
 
 pub const usual = default_settings(second)
 
+// A 200 Hz square wave, whose samples are `size` and `-size`.
 pub fn square(ms: Size, size: i16) -> List<Frame> {
   List.filled_by(ms * second / 1000, i => {
     sample = if i % 40 < 20 { size } else { -size }
+    Frame { left: sample, right: sample }
+  })
+}
+
+// A sine wave.
+pub fn tone(hertz: F64, peak: F64, frames: Size) -> List<Frame> {
+  List.filled_by(frames, i => {
+    wave = peak * (tau * hertz * F64(i) / F64(second)).sin()
+    sample = i16(wave.round().to_int() else panic("not a number"))
     Frame { left: sample, right: sample }
   })
 }
