@@ -1,6 +1,9 @@
+// The leveler's calls: buffers, chunks and flushes, and a digest of whole shows. The tests of what
+// the gains do are in tests/, by subject.
+
 import ./src/settings { default_settings }
 import ./tests/drawn { Dials }
-import ./tests/shows { Call, broadcast, buffers, db_at, level, play, second, square, tone, usual }
+import ./tests/shows { Call, broadcast, buffers, level, play }
 
 // At this rate a frame is a millisecond, so short inputs outlast the delay.
 const tiny = default_settings(1000)
@@ -65,84 +68,6 @@ test "the ends of the settings' ranges work together" {
   faint = List.filled(100, Frame { left: 2, right: -2 })
   out = level(settings, faint + [Frame { left: -32_768, right: 32_767 }] + faint)
   expect out.frames.size == 201 and out.frames.all(frame => frame.peak() <= ceiling)
-}
-
-test "a tone comes out at the target" {
-  out = level(usual, tone(441.0, each(1500.0, 30_000.0), 64_000))
-
-  // A sine whose RMS level is -18 dBFS peaks at 5834.
-  expect out.frames[56_000..].map(frame => frame.peak()).max() is some(5820..=5850)
-}
-
-test "the program is steered to the target that was set" {
-  (target_db, size) = each((-30.0, 1036), (-12.0, 8231))
-  out = level(Settings { ..usual, target_db }, square(8000, 2067))
-  expect out.frames[7 * second..].all(frame => (frame.peak() - size).abs() <= size / 500)
-}
-
-test "silence is what's at the threshold that was set, or under it" {
-  (silence_db, threshold) = each((-60.0, i16(32)), (-40.0, i16(327)))
-  settings = Settings { ..usual, silence_db }
-  expect level(settings, square(1000, threshold)).gains.all(gain => gain.slow == audio.unity)
-  expect db_at(level(settings, square(1000, threshold + 1)), 1000).is_near(2.94, 0.01)
-}
-
-test "the slow gain stops at the limits that were set" {
-  limit_db = each(4.0, 25.0)
-  quick = Settings { ..usual, rise_db_per_second: 100.0, fall_db_per_second: 100.0 }
-  boosted = level(Settings { ..quick, max_boost_db: limit_db }, square(1000, 150))
-  cut = level(Settings { ..quick, max_cut_db: limit_db, target_db: -40.0 }, square(1000, 30_000))
-  expect db_at(boosted, 1000).is_near(limit_db, 0.001)
-  expect db_at(cut, 1000).is_near(-limit_db, 0.001)
-}
-
-test "the slow gain rises at the rate that was set" {
-  rate = each(0.5, 10.0)
-  out = level(Settings { ..usual, rise_db_per_second: rate }, square(1000, 800))
-  expect db_at(out, 1000).is_near(rate, 0.01)
-}
-
-test "the slow gain falls at the rate that was set" {
-  rate = each(0.5, 15.0)
-  out = level(Settings { ..usual, fall_db_per_second: rate }, square(1000, 32_000))
-  expect db_at(out, 1000).is_near(-rate, 0.02)
-}
-
-test "the average follows a change of level with the time constant that was set" {
-  average_ms = each(300, 4000)
-  settings = Settings { ..usual, average_ms, fall_db_per_second: 1000.0 }
-
-  // The first level is the target, and the second has four times its power. The meter lags 10 ms.
-  out = level(settings, square(5000, 4125) + square(5000, 8250))
-  power = 4.0 - 3.0 * (-1.0).exp()
-  expect db_at(out, 5010 + average_ms).is_near(-10.0 * power.log10(), 0.02)
-}
-
-// Checks each frame's slow gain against every earlier one's, so that a small excess adds up. The
-// record is rounded down to a whole number, which is what the 1s allow for.
-fn expect_rates(settings: Settings, gains: [AppliedGain]) {
-  frames_per_second = F64(settings.sample_rate)
-  rise = 10.0.pow(settings.rise_db_per_second / frames_per_second / 20.0)
-  fall = 10.0.pow(-settings.fall_db_per_second / frames_per_second / 20.0)
-  var highest = F64(audio.unity), lowest = F64(audio.unity)
-  for gain in gains {
-    slow = F64(gain.slow)
-    expect lowest * fall - 1.0 <= slow <= highest * rise
-    highest = min(highest * rise, slow + 1.0)
-    lowest = max(lowest * fall, slow)
-  }
-}
-
-test "the slow gain never moves faster than its rates" (dials: Dials, seed: u64) {
-  expect_rates(dials.settings(), level(dials.settings(), drawn.show(seed)).gains)
-}
-
-test "a rate that's between two steps of the gain isn't rounded up" {
-  (sample_rate, rate) = each((1000, 0.1), (768_000, 0.103))
-  settings = Settings { sample_rate, rise_db_per_second: rate, fall_db_per_second: rate }
-  out = level(settings, square(5000, each(500, 30_000)))
-  expect out.gains[out.gains.size - 1].slow != audio.unity
-  expect_rates(settings, out.gains)
 }
 
 test "the record doesn't depend on the chunks, with any settings" (

@@ -1,3 +1,5 @@
+// Lulls, in which a source learns nothing and spends none of its pause time.
+
 import ../src/audio { Frame }
 import ../src/settings { Settings }
 import ./shows { Call, broadcast, crackle, db_at, sound, sputter, stays_near, usual }
