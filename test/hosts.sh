@@ -34,3 +34,9 @@ status=0
 head -c 42 dist/show.raw | dist/playout 48000 > dist/leveled.raw 2> /dev/null || status=$?
 test "$status" -eq 1
 test "$(wc -c < dist/leveled.raw)" -eq 40
+
+# README.md's first example compiles as it's shown, and writes a frame for each that it reads.
+awk '/^```c$/ { inside = 1; next } inside && /^```$/ { exit } inside' README.md > dist/level.c
+cc -O2 -Wall -Wextra -Werror -iquote dist/c dist/level.c dist/c/libleveler.a -lm -o dist/level
+dist/level < dist/show.raw > dist/leveled.raw
+test "$(wc -c < dist/leveled.raw)" -eq "$(wc -c < dist/show.raw)"

@@ -26,7 +26,7 @@ spec fn is_gain_of(gain: Gain, db: F64) -> Bool {
   (F64(unity) * 10.0.pow(db / 20.0)).round().to_int() == gain
 }
 
-// Says that a frame is silent, as NOTES.md defines that. The energies are those of the 20 ms that
+// Says that a frame is silent, as README.md defines that. The energies are those of the 20 ms that
 // end with it.
 spec fn SlowStage.is_silence(self, frame: Frame, energies: [Int]) -> Bool {
   frame.is_within(@silence) or energies.sum() <= 2 * @meter.window.length() * @silence * @silence
