@@ -27,38 +27,28 @@ README.md says how a pause is told from a quieter program, and knocks from a lou
 that it gives apply to rules 8 to 10.
 
 ## Other rules
-- Samples are signed and 16 bits wide.
-- A frame is silent if neither of its samples is over a threshold that the caller sets, or if the
-  RMS level of the 20 ms that end with it isn't. So hiss whose level is under the threshold, but
-  whose peaks are over it, takes up to 20 ms to be recognized.
-- A level is plain RMS over both channels, and not LUFS.
 - The ceiling covers the samples alone, and not the peaks between them.
-- The slow gain starts at 0 dB. In silence it doesn't fall either, except in a changeover.
-- A source is steered, and a changeover rises, only on frames that aren't silent. So for a program
-  that's barely over the threshold, the gain moves more slowly than the rates that were set.
+- A source's gain holds on each silent frame, even one that's only a wave crossing zero. So for a
+  program that's barely over the threshold, the gain moves more slowly than the rates that were set.
+- A frame that's silent by its own samples, but is in no lull and has a 20 ms level over the
+  threshold, holds the gain and counts toward dead air. Yet a source learns from it, and spends
+  pause time on it, as on any sound.
 - The rise, fall and changeover rates are rounded down, by up to 0.4% at 48 kHz and 6% at 768 kHz.
   That's for the slowest rates, and faster ones lose less.
 - A changeover is also over if the source's gain is steered past the slow gain. From that frame on,
   the slow gain is the source's, and the rise and fall rates are in force.
 - The 200 ms that a source waits after its cue count every frame that's pushed, silent or not.
-  Cueing it again in that time, not fresh, doesn't make it wait longer. Cueing something else and
-  then the source does, even with no frame between them.
+  Cueing something else and then the source starts them again, even with no frame between the cues.
+- A hold during a measured item, or during another hold, changes nothing.
 - A source is forgotten as the frame that completes its dead air ends, so a cue that comes before
   the next frame doesn't save it. A hold at that point changes over to 0 dB.
 - If the count of silent frames starts again, as it does after a hold, the same silence can make
   dead air again.
-- A hold during a measured item, or during another hold, changes nothing.
-- Lulls and pauses aren't part of the average level. A frame that's silent by its own samples, but
-  is in no lull and has a 20 ms level over the threshold, holds the gain and counts toward dead air.
-  Yet a source learns from it, and spends pause time on it, as on any sound.
 - Once a source has learned from `average_ms` of sound, its average climbs by at most 30 dB in each
   `average_ms`, since bursts are limited. So short, sparse hits over a quiet bed can come out over
   the target.
 - The fast gain stays down for 25 ms after a peak, or for up to twice that plus the lookahead if a
   higher one came just before. It may recover during silence.
-- The output has no leading padding. The first pushes write fewer frames, until the delay has
-  filled.
-- The output doesn't depend on how the input is cut into chunks.
-- A leveler can be used again after a flush, and keeps its slow gain, its sources, its cue and its
-  count toward dead air. Its fast gain goes on recovering from the last peak. What follows is a new
-  stream, so if it opens on a peak, its fast gain is already down on its first frame.
+- A leveler can be used again after a flush. Its slow gain carries on, and its fast gain goes on
+  recovering from the last peak. What follows is a new stream, so if it opens on a peak, its fast
+  gain is already down on its first frame.
