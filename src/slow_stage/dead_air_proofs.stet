@@ -28,9 +28,11 @@ pub fn step_is_as_if_off(edit on: SlowStage, edit off: SlowStage, frame: Frame) 
   spec is_dead_air = on.has_found_dead_air(old on)
   prove identical(on.lull, off.lull)
 
-  // Both sources learn from the frame or neither does, and the same goes for moving their gains.
   prove if not is_dead_air { identical(on.sources[number], off.sources[number]) } by {
+    // Both sources learn from the frame, or neither does.
     cases (old on).is_steering(number) and on.hears_sound()
+
+    // Both hold their gains for a silent frame, or neither does.
     cases on.is_silent(frame)
   }
 
