@@ -51,17 +51,20 @@ pub fn Source.learn(edit self, power: F64, word_power: F64) -> Bool {
   }
 
   (own, steady) = (@power.value, @steady_power.value)
-  (usual_for_pause, usual_for_burst) = if @power.span < @steady_power.span {
+
+  // A pause stays out of the averages, or the gain would rise once the program was back. The two
+  // cases are separate branches for speed, since choosing a value would delay each frame's average.
+  if @power.span < @steady_power.span {
+    if @pause.step(power, word_power, steady) { return false }
+
     // A burst is limited by the lower of the two. By its own value alone, a short average would
     // climb a whole knock, 9 dB at a time. By the steady one alone, it could leap from far below.
-    (steady, min(own, steady))
+    @power.add(power, min(own, steady))
   } else {
-    (max(own, steady), own)
+    if @pause.step(power, word_power, max(own, steady)) { return false }
+    @power.add(power, own)
   }
 
-  // A pause stays out of the averages, or the gain would rise once the program was back.
-  if @pause.step(power, word_power, usual_for_pause) { return false }
-  @power.add(power, usual_for_burst)
   @steady_power.add(power, steady)
   true
 }
